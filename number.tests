@@ -1,0 +1,39 @@
+import ./helpers { number_of }
+
+fn spelled(number: Number) -> Text {
+  "{if number.is_negative { "-" } else { "" }}{number.digits}e{number.exponent}"
+}
+
+fn rounded(text: Str, place: Int) -> Text { spelled(number_of(text).round(place)) }
+
+test "a value keeps its sign and all of its digits" {
+  expect spelled(number_of("-0012.3400")) == "-1234e-2"
+  expect spelled(number_of("5000")) == "5e3"
+  expect spelled(number_of("-0.00")) == "e0"
+  expect spelled(number_of("1.5e-50")) == "15e-51"
+  expect spelled(number_of("7".repeat(9000))) == "7".repeat(9000) + "e0"
+}
+
+test "a tie rounds away from zero, and anything less doesn't" {
+  expect rounded("2.5", 0) == "3e0"
+  expect rounded("-2.5", 0) == "-3e0"
+  expect rounded("0.5", 0) == "1e0"
+  expect rounded("2.4999999999999999999999999999999999999999999", 0) == "2e0"
+}
+
+test "rounding can add a digit" {
+  expect rounded("999.95", -1) == "10000e-1"
+  expect rounded("1299.5", 0) == "1300e0"
+}
+
+test "rounding never gives a negative zero" {
+  expect rounded(each("-0.4", "-0.09", "-1e-1000000000000"), 0) == "e0"
+}
+
+type Dropped = Int where 0 <= it <= 18
+
+test "rounding agrees with integer division" (whole: Int, dropped: Dropped) {
+  quotient = i128(whole).div_round(10.pow(dropped), :half_up) else panic("the divisor isn't 0")
+  digits = if quotient == 0 { "" } else { "{quotient}" }
+  expect rounded("{whole}", dropped) == "{digits}e{dropped}"
+}
