@@ -18,6 +18,10 @@ pub fn Number.of(value: Unbounded) -> Number {
   Number { is_negative: value.is_negative, digits, exponent }
 }
 
+pub fn Number.power_of_ten(exponent: Int, is_negative: Bool) -> Number {
+  Number { is_negative, digits: "1", exponent }
+}
+
 pub fn Number.is_zero(self) -> Bool { @digits.is_empty() }
 
 // The power of ten that the first digit stands for: 2 for 345, and -2 for 0.01.

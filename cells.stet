@@ -1,0 +1,101 @@
+// A format that a column's cells share, and how a value looks in it. What a cell says (a Reading)
+// is decided apart from how it's written, so formats can be compared without writing any text.
+
+import ./number { Number }
+
+pub type Notation =
+  | plain    // 1234.5
+  | grouped  // 1,234.5
+
+// Values are shown in units of 10^`scale`, with `decimals` digits after the point.
+pub data Format { notation: Notation, scale: Int, decimals: Size, width: Width }
+
+pub type Width = Int where it >= 1
+
+pub type Reading = number(Number) | too_small | outlier
+
+pub type Kind =
+  | number     // The value, rounded to the last digit shown.
+  | too_small  // A value that isn't zero, but would round to it.
+  | outlier    // A value that's too far from zero to fit.
+
+pub data Cell { text: Text, kind: Kind }
+
+// The power of ten that a cell's last digit stands for.
+pub fn Format.last_place(self) -> Int { @scale - @decimals }
+
+pub fn Format.reading(self, value: Number) -> Reading {
+  place = @last_place()
+
+  // This comes before rounding, which would write out every zero of 1e1000000.
+  if not value.is_zero() and value.magnitude() - place >= @width { return :outlier }
+
+  // It's the rounded number that has to fit, since 999.96 gains a digit as 1,000.0.
+  rounded = value.round(place)
+  if rounded.is_zero() and not value.is_zero() { return :too_small }
+  if @numeral_size(rounded) > @width { :outlier } else { :number(rounded) }
+}
+
+pub fn Format.cell(self, value: Number) -> Cell {
+  (text, kind) = match @reading(value) {
+    :number(rounded) => (@numeral(rounded), Kind.number)
+    :too_small => (@too_small_mark(value), Kind.too_small)
+    :outlier => (@outlier_mark(value), Kind.outlier)
+  }
+
+  Cell { text: text.pad_start(@width), kind }
+}
+
+// What the heading has to say for the cells to be read correctly.
+pub fn Format.note(self) -> Text? {
+  if @scale == 0 { return none }
+  name = match @scale.abs() {
+    3 => "thousand"
+    6 => "million"
+    9 => "billion"
+    12 => "trillion"
+    else => return "in units of 1e{@scale}"
+  }
+
+  if @scale > 0 { "in {name}s" } else { "in {name}ths" }
+}
+
+// A true bound, such as <0.01 or >-0.01, or else as much of ~0 as there's room for.
+fn Format.too_small_mark(self, value: Number) -> Text {
+  least = Number.power_of_ten(@last_place(), value.is_negative)
+  bound = (if value.is_negative { ">" } else { "<" }) + @numeral(least)
+  if bound.char_count() <= @width { bound } else if @width >= 2 { "~0" } else { "~" }
+}
+
+// This has no digits, since a bound that fits, such as >999, would look smaller than a cell of
+// 5000.
+fn Format.outlier_mark(self, value: Number) -> Text {
+  (if value.is_negative { "<" } else { ">" }).repeat(min(3, @width))
+}
+
+// The sign, digits, commas and point of a number that's been rounded for this format.
+fn Format.numeral(self, rounded: Number) -> Text {
+  digits = "0".repeat(@decimals + 1 - rounded.digits.size) + rounded.digits
+  point = digits.size - @decimals
+  var text: Text = if rounded.is_negative { "-" } else { "" }
+  if @notation is :grouped { text += with_commas(digits[..point]) } else { text += digits[..point] }
+  if @decimals > 0 { text += "." + digits[point..] }
+  text
+}
+
+fn Format.numeral_size(self, rounded: Number) -> Int {
+  whole = max(rounded.digits.size - @decimals, 1)
+  commas = if @notation is :grouped { (whole - 1) / 3 } else { 0 }
+  fraction = if @decimals > 0 { 1 + @decimals } else { 0 }
+  Int(rounded.is_negative) + whole + commas + fraction
+}
+
+fn with_commas(digits: Str) -> Text {
+  var text = ""
+  for at, digit in digits.bytes {
+    if at > 0 and (digits.size - at) % 3 == 0 { text.push(',') }
+    text.push(digit)
+  }
+
+  text
+}
