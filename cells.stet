@@ -22,9 +22,9 @@ pub type Kind =
 pub data Cell { text: Text, kind: Kind }
 
 // The power of ten that a cell's last digit stands for.
-pub fn Format.last_place(self) -> Int { @scale - @decimals }
+internal fn Format.last_place(self) -> Int { @scale - @decimals }
 
-pub fn Format.reading(self, value: Number) -> Reading {
+internal fn Format.reading(self, value: Number) -> Reading {
   place = @last_place()
 
   // This comes before rounding, which would write out every zero of 1e1000000.
@@ -36,7 +36,7 @@ pub fn Format.reading(self, value: Number) -> Reading {
   if @numeral_size(rounded) > @width { :outlier } else { :number(rounded) }
 }
 
-pub fn Format.cell(self, value: Number) -> Cell {
+internal fn Format.cell(self, value: Number) -> Cell {
   (text, kind) = match @reading(value) {
     :number(rounded) => (@numeral(rounded), Kind.number)
     :too_small => (@too_small_mark(value), Kind.too_small)
@@ -47,7 +47,7 @@ pub fn Format.cell(self, value: Number) -> Cell {
 }
 
 // What the heading has to say for the cells to be read correctly.
-pub fn Format.note(self) -> Text? {
+internal fn Format.note(self) -> Text? {
   if @scale == 0 { return none }
   name = match @scale.abs() {
     3 => "thousand"

@@ -27,6 +27,17 @@ pub fn Number.is_zero(self) -> Bool { @digits.is_empty() }
 // The power of ten that the first digit stands for: 2 for 345, and -2 for 0.01.
 pub fn Number.magnitude(self) -> Int { @exponent + @digits.size - 1 }
 
+// This and `is_nearer_zero_than` are for numbers whose digits don't end in a zero.
+pub fn Number.is_less_than(self, other: Number) -> Bool {
+  if @is_negative != other.is_negative { return @is_negative }
+  if @is_negative { other.is_nearer_zero_than(self) } else { @is_nearer_zero_than(other) }
+}
+
+pub fn Number.is_nearer_zero_than(self, other: Number) -> Bool {
+  if @is_zero() or other.is_zero() { return not other.is_zero() }
+  (@magnitude(), @digits[..]) < (other.magnitude(), other.digits[..])
+}
+
 // Rounds to the nearest multiple of 10^`place`, with ties going away from zero.
 pub fn Number.round(self, place: Int) -> Number {
   kept = @digits.size + @exponent - place

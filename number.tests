@@ -1,4 +1,4 @@
-import ./helpers { number_of }
+import ./helpers { exact, number_of }
 
 fn spelled(number: Number) -> Text {
   "{if number.is_negative { "-" } else { "" }}{number.digits}e{number.exponent}"
@@ -36,4 +36,9 @@ test "rounding agrees with integer division" (whole: Int, dropped: Dropped) {
   quotient = i128(whole).div_round(10.pow(dropped), :half_up) else panic("the divisor isn't 0")
   digits = if quotient == 0 { "" } else { "{quotient}" }
   expect rounded("{whole}", dropped) == "{digits}e{dropped}"
+}
+
+test "numbers are ordered as std orders them" (a: i16, a_power: i8, b: i16, b_power: i8) {
+  (left, right) = ("{a}e{a_power % 3}", "{b}e{b_power % 3}")
+  expect number_of(left).is_less_than(number_of(right)) == (exact(left).compare(exact(right)) < 0)
 }

@@ -1,0 +1,67 @@
+import ./helpers { exact }
+
+fn column(values: Str, width: Int, notations: [Notation]) -> Column {
+  fit(values.words().map(exact), width, notations)
+}
+
+// The cells between bars, and then the note.
+fn shown(values: Str, width: Int, notations: [Notation]) -> Text {
+  fitted = column(values, width, notations)
+  "|{fitted.cells.map(cell => cell.text).join("|")}|{fitted.note else ""}"
+}
+
+test "values that fit are shown exactly, with no more decimals than they need" {
+  expect shown("1.25 -2.5 300", 7, [:grouped]) == "|   1.25|  -2.50| 300.00|"
+  expect shown("5000 12000", 7, [:grouped]) == "|  5,000| 12,000|"
+}
+
+test "values that don't fit are scaled, and the note says so" {
+  expect shown("1234567 89012", 7, [:grouped]) == "|1.23457|0.08901|in millions"
+  expect shown("234567 89012", 5, [:grouped]) == "|234.6| 89.0|in thousands"
+  expect shown("1.2e9 3.4e9", 7, [:grouped]) == "|    1.2|    3.4|in billions"
+  expect shown("0.0000123 0.0000456", 7, [:plain]) == "|   12.3|   45.6|in millionths"
+}
+
+test "a note isn't worth one more digit, unless that tells values apart" {
+  expect shown("0.123456 0.5", 7, [:plain]) == "|0.12346|0.50000|"
+  expect shown("0.123456 0.123459", 7, [:plain]) == "|123.456|123.459|in thousandths"
+}
+
+test "the first notation wins, unless a later one preserves more differences" {
+  expect shown("1234567 2234568", 7, [:grouped, :plain]) == "|1.23457|2.23457|in millions"
+  expect shown("1234567 1234568", 7, [:grouped, :plain]) == "|1234567|1234568|"
+}
+
+test "rounding that adds a digit costs a decimal, or moves to the next scale" {
+  expect shown("99.94 12.34", 4, [:plain]) == "|99.9|12.3|"
+  expect shown("99.96 12.34", 4, [:plain]) == "| 100|  12|"
+  expect shown("999.4 500", 3, [:plain]) == "|999|500|"
+  expect shown("999.5 500", 3, [:plain]) == "|1.0|0.5|in thousands"
+}
+
+test "precision isn't given up to exaggerate a tiny difference" {
+  expect shown("1.4999999 1.5000001", 5, [:plain]) == "|1.500|1.500|"
+}
+
+test "a tiny value is told apart from zero, and adds no decimals to the others" {
+  expect shown("0 1e-9 -1e-9 2.5 7 8", 5, [:plain]) == "|  0.0| <0.1|>-0.1|  2.5|  7.0|  8.0|"
+}
+
+test "a column may be empty, or all zeros" {
+  expect column("", 7, [each(Notation.all)]).cells.is_empty()
+  expect shown("0 -0.00", 1, [:grouped]) == "|0|0|"
+}
+
+test "values may have any number of digits" {
+  long = "1234567890".repeat(5)
+  expect shown("{long}.1 {long}.2", 52, [:plain]) == "|{long}.1|{long}.2|"
+  expect shown("1e3000000 2.5e3000000", 3, [:plain]) == "|1.0|2.5|in units of 1e3000000"
+}
+
+test "a column that can't be shown is refused" {
+  expect column("1", 7, []) fails :no_notations
+  expect column("1", 0, [:plain]) fails :too_narrow(0)
+  expect column("", -3, [:plain]) fails :too_narrow(-3)
+  expect column("-5", 1, [:plain]) fails :too_narrow(1)
+  expect column("100 200", 2, [:plain]) fails :too_narrow(2)
+}
