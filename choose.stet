@@ -3,10 +3,12 @@
 import ./cells { Format, Notation, Width }
 import ./number { Number }
 import ./score { Score }
+import ./survey { Survey }
 
 // The format with the least cost wins. Each field only breaks a tie in the ones above it.
 type Cost {
   not_told_apart: Int,
+  outliers: Int,
   too_small: Int,
   rough: Int,
   preference: Int,
@@ -19,77 +21,92 @@ type Cost {
 
 Cost is Ordered
 
-// The values are in ascending order. Returns none if no format can show them.
+// Returns none if no permitted format can show the values.
 pub fn best_format(values: [Number], width: Width, notations: [Notation]) -> Format? {
-  natural = natural_scale(values)
-  var candidates = List<(Cost, Format)>()
+  column = Survey.of(values)
+  var ranked = List<(Cost, Format)>()
   for preference, notation in notations {
-    for scale in scales(values, width) {
-      format = finest_format(values, Format { notation, scale, decimals: 0, width }) else continue
-      score = Score.of(format, values)
-      cost = Cost {
-        not_told_apart: values.size - score.told_apart,
-        too_small: score.too_small,
-        rough: score.rough,
-        preference,
-        needs_note: format.note() is not none,
-        digits_lost: score.digits_lost,
-        distance_from_natural_scale: (format.scale - natural).abs(),
-        decimals: format.decimals,
-        scale: format.scale,
-      }
-
-      candidates.push((cost, format))
+    for format in candidates(column, notation, width) {
+      ranked.push((Cost.of(format, column, preference), format))
     }
   }
 
-  (try candidates.min_by(((cost, _)) => cost)).1
+  (try ranked.min_by(((cost, _)) => cost)).1
 }
 
-// The power of 1,000 that gives the largest value one to three digits before the point.
-fn natural_scale(values: [Number]) -> Int {
-  largest = ends(values).filter(end => not end.is_zero()).map(end => end.magnitude()).max()
-  scale_below(largest else 0)
+fn Cost.of(format: Format, column: Survey, preference: Int) -> Cost {
+  score = Score.of(format, column.ascending)
+  Cost {
+    not_told_apart: column.ascending.size - score.told_apart,
+    outliers: score.outliers,
+    too_small: score.too_small,
+    rough: score.rough,
+    preference,
+    needs_note: format.note() is not none,
+    digits_lost: score.digits_lost,
+    distance_from_natural_scale: (format.scale - natural_scale(column.ordinary_magnitude())).abs(),
+    decimals: format.decimals,
+    scale: format.scale,
+  }
 }
 
-fn scale_below(place: Int) -> Int { place - place.floor_mod(3) }
+// The power of 1,000 that gives a value of this magnitude one to three digits before the point.
+fn natural_scale(magnitude: Int) -> Int { magnitude - magnitude.floor_mod(3) }
 
-fn ends(values: [Number]) -> List<Number> { values.first_items(1) + values.last_items(1) }
-
-// The place of the last significant digit in any of the values.
-fn finest_place(values: [Number]) -> Int? {
-  values.filter_map(value => if value.is_zero() { none } else { value.exponent }).min()
+// The formats in one notation that could win.
+fn candidates(column: Survey, notation: Notation, width: Width) -> List<Format> {
+  scales(column, width)
+    .flat_map(scale => precisions(column, Format { notation, scale, decimals: 0, width }))
 }
 
-// The scales that could win. A lower one overflows or only adds zeros. The one above the natural
-// scale is for a narrow column, or for 999.9 that rounds to 1,000.
-fn scales(values: [Number], width: Width) -> List<Int> {
+// The scales that could win. A lower one overflows or only adds zeros at the end. A higher one
+// hides the ordinary values or only adds zeros at the start.
+fn scales(column: Survey, width: Width) -> List<Int> {
   var found: List<Int> = [0]
-  finest = finest_place(values) else return found
-  natural = natural_scale(values)
-  for scale in scale_below(max(finest, natural - width))..=natural + 3 by 3 {
+  finest = column.finest_place else return found
+  lowest = max(finest, column.ordinary_magnitude() - width)
+  highest = min(column.magnitude() + 3, column.ordinary_magnitude() + width)
+  for scale in natural_scale(lowest)..=highest by 3 {
     if scale != 0 { found.push(scale) }
   }
 
   found
 }
 
-// Gives a format as many decimals as fit and are of use.
-fn finest_format(values: [Number], base: Format) -> Format? {
-  exact = base.scale - (finest_place(values) else base.scale)
+// The precisions that could win in one notation and scale. More decimals never cost more, unless
+// they crowd out a value, so this keeps only the finest for each number of outliers.
+fn precisions(column: Survey, base: Format) -> List<Format> {
+  var found = List<Format>(), fewest_outliers = column.ascending.size + 1
+  exact = base.scale - (column.finest_place else base.scale)
   for decimals in reverse 0..=exact.clamp(0, base.width) {
     format = Format { ..base, decimals }
-    if can_show(format, values) { return without_idle_decimals(format, values) }
+    if not can_show(format, column) { continue }
+    outliers = count_outliers(format, column.ascending)
+    if outliers < fewest_outliers {
+      found.push(without_idle_decimals(format, column.ascending))
+      fewest_outliers = outliers
+    }
+
+    if outliers == 0 { break }
   }
 
-  none
+  found
 }
 
-// Whether every value fits, and the largest is more than a mark.
-fn can_show(format: Format, values: [Number]) -> Bool {
-  readings = ends(values).map(end => format.reading(end))
+// Whether every ordinary value fits, and the largest of them is more than a mark.
+fn can_show(format: Format, column: Survey) -> Bool {
+  readings = column.ordinary_ends.map(end => format.reading(end))
   has_digits = readings.any(reading => reading is :number(rounded) and not rounded.is_zero())
   not readings.has(:outlier) and (has_digits or not readings.has(:too_small))
+}
+
+fn count_outliers(format: Format, ascending: [Number]) -> Int {
+  start =
+    ascending.partition_point(value => value.is_negative and format.reading(value) is :outlier)
+  end = ascending.partition_point(
+    value => value.is_negative or format.reading(value) is not :outlier
+  )
+  ascending.size - (end - start)
 }
 
 // Drops the decimals that only values shown as marks have any use for.

@@ -9,7 +9,6 @@ import ./choose
 import ./number { Number }
 
 pub type Width = cells.Width
-
 pub type Notation = cells.Notation
 pub type Format = cells.Format
 pub type Cell = cells.Cell
@@ -19,8 +18,12 @@ pub data Column {
   cells: List<Cell>,  // One for each value, in the same order.
   // Such as "in thousands". The cells are misread without it, so put it in the heading.
   note: Text?,
+  outliers: List<Outlier>,  // The values whose cells are only >>> or <<<, to list below the column.
   format: Format,
 }
+
+// `index` is the value's position in the column, from 0.
+pub data Outlier { index: Size, value: Unbounded }
 
 pub type Problem = no_notations | too_narrow(Int)
 
@@ -40,8 +43,12 @@ pub fn fit(values: [Unbounded], width: Int, notations: [Notation]) -> Column fai
   if width < 1 { fail :too_narrow(width) }
 
   numbers = values.map(Number.of)
-  var ascending = copy numbers
-  ascending.sort_with(Number.is_less_than)
-  format = choose.best_format(ascending, width, notations) else fail :too_narrow(width)
-  Column { cells: numbers.map(number => format.cell(number)), note: format.note(), format }
+  format = choose.best_format(numbers, width, notations) else fail :too_narrow(width)
+  shown = numbers.map(number => format.cell(number))
+  var outliers = List<Outlier>()
+  for index, cell in shown {
+    if cell.kind is :outlier { outliers.push(Outlier { index, value: values[index] }) }
+  }
+
+  Column { cells: shown, note: format.note(), outliers, format }
 }

@@ -65,3 +65,30 @@ test "a column that can't be shown is refused" {
   expect column("-5", 1, [:plain]) fails :too_narrow(1)
   expect column("100 200", 2, [:plain]) fails :too_narrow(2)
 }
+
+test "an outlier is set apart, and comes back exactly" {
+  values = "12.5 4200000000.75 13.25 -9e15 830"
+  expect shown(values, 7, [:grouped]) == "|  12.50|    >>>|  13.25|    <<<| 830.00|"
+  expect column(values, 7, [:grouped]).outliers == [
+    Outlier { index: 1, value: exact("4200000000.75") },
+    Outlier { index: 3, value: exact("-9e15") },
+  ]
+}
+
+test "a large value is only set apart if that tells more values apart" {
+  expect shown("1.11 2.22 3.33 5000", 4, [:plain]) == "|   1|   2|   3|5000|"
+  expect shown("1.11 1.22 1.33 5000", 4, [:plain]) == "|1.11|1.22|1.33| >>>|"
+}
+
+test "a value is only an outlier beyond ten times the median" {
+  expect shown("1.01 1.02 1.03 10.3", 4, [:plain]) == "| 1.0| 1.0| 1.0|10.3|"
+  expect shown("1.01 1.02 1.03 10.31", 4, [:plain]) == "|1.01|1.02|1.03| >>>|"
+}
+
+test "zeros don't make the other values outliers" {
+  expect shown("0 0 0 0 2e9", 3, [:plain]) == "|  0|  0|  0|  0|  2|in billions"
+}
+
+test "a vast range takes no longer than a small one" {
+  expect shown("1e-1000000000000 1 2 1e1000000000000", 4, [:plain]) == "|  <1|   1|   2| >>>|"
+}

@@ -24,8 +24,14 @@ pub fn Number.power_of_ten(exponent: Int, is_negative: Bool) -> Number {
 
 pub fn Number.is_zero(self) -> Bool { @digits.is_empty() }
 
+pub fn Number.sign(self) -> Int {
+  if @is_negative { -1 } else { Int(not @is_zero()) }
+}
+
 // The power of ten that the first digit stands for: 2 for 345, and -2 for 0.01.
 pub fn Number.magnitude(self) -> Int { @exponent + @digits.size - 1 }
+
+pub fn Number.times_ten(self) -> Number { Number { ..self, exponent: @exponent + 1 } }
 
 // This and `is_nearer_zero_than` are for numbers whose digits don't end in a zero.
 pub fn Number.is_less_than(self, other: Number) -> Bool {

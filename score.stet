@@ -46,7 +46,7 @@ fn Score.add_losses(edit self, row: Row) {
 }
 
 fn are_told_apart(format: Format, a: Row, b: Row) -> Bool {
-  if a.value.is_negative != b.value.is_negative { return true }
+  if a.value.sign() != b.value.sign() { return true }
   if a.reading == b.reading { return false }
   if a.reading is :outlier or b.reading is :outlier { return true }
 

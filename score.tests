@@ -1,0 +1,20 @@
+import ./helpers { number_of }
+
+fn score(values: Str) -> Score {
+  tenths = Format { notation: :plain, scale: 0, decimals: 1, width: 5 }
+  Score.of(tenths, values.words().map(number_of))
+}
+
+test "each mark is told apart from zero and from the other marks" {
+  expect score("-2e9 -1e9 -2e-9 -1e-9 0 1e-9 2e-9 1e9 2e9").told_apart == 5
+}
+
+test "close values count once for each step that they cover" {
+  expect score("1.049 1.051").told_apart == 1
+  expect score("1.0 1.049 1.051 1.1 1.149 1.151").told_apart == 3
+}
+
+test "each kind of loss is counted" {
+  expect score("0.012 1.5 2.34 56.78 123456")
+    == Score { told_apart: 5, outliers: 1, too_small: 1, rough: 1, digits_lost: 10 }
+}
