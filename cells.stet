@@ -4,11 +4,29 @@
 import ./number { Number }
 
 pub type Notation =
-  | plain    // 1234.5
-  | grouped  // 1,234.5
+  | plain     // 1234.5
+  | grouped   // 1,234.5
+  | prefix    // 1.2k, with the same SI prefix in every cell.
+  | exponent  // 1.2e3, with the same exponent in every cell.
+
+// The SI prefixes run from 10^-30 to 10^30.
+pub const max_prefix_scale = 30
+
+const prefixes: List<Text> = [
+  "q", "r", "y", "z", "a", "f", "p", "n", "µ", "m", "", "k", "M", "G", "T", "P", "E", "Z", "Y", "R",
+  "Q",
+]
 
 // Values are shown in units of 10^`scale`, with `decimals` digits after the point.
-pub data Format { notation: Notation, scale: Int, decimals: Size, width: Width }
+pub type Format {
+  pub readonly notation: Notation,
+  pub readonly scale: Int,
+  pub readonly decimals: Size,
+  pub readonly width: Width,
+  suffix_width: Size,  // How much of the width is kept for a prefix or an exponent.
+}
+
+Format is Equal
 
 pub type Width = Int where it >= 1
 
@@ -20,6 +38,12 @@ pub type Kind =
   | outlier    // A value that's too far from zero to fit.
 
 pub data Cell { text: Text, kind: Kind }
+
+internal fn Format.new(notation: Notation, scale: Int, decimals: Size, width: Width) -> Format {
+  Format { notation, scale, decimals, width, suffix_width: suffix(notation, scale).char_count() }
+}
+
+internal fn Format.with_decimals(self, decimals: Size) -> Format { Format { ..self, decimals } }
 
 // The power of ten that a cell's last digit stands for.
 internal fn Format.last_place(self) -> Int { @scale - @decimals }
@@ -33,12 +57,12 @@ internal fn Format.reading(self, value: Number) -> Reading {
   // It's the rounded number that has to fit, since 999.96 gains a digit as 1,000.0.
   rounded = value.round(place)
   if rounded.is_zero() and not value.is_zero() { return :too_small }
-  if @numeral_size(rounded) > @width { :outlier } else { :number(rounded) }
+  if @numeral_size(rounded) + @suffix_width > @width { :outlier } else { :number(rounded) }
 }
 
 internal fn Format.cell(self, value: Number) -> Cell {
   (text, kind) = match @reading(value) {
-    :number(rounded) => (@numeral(rounded), Kind.number)
+    :number(rounded) => (@written(rounded), Kind.number)
     :too_small => (@too_small_mark(value), Kind.too_small)
     :outlier => (@outlier_mark(value), Kind.outlier)
   }
@@ -48,7 +72,7 @@ internal fn Format.cell(self, value: Number) -> Cell {
 
 // What the heading has to say for the cells to be read correctly.
 internal fn Format.note(self) -> Text? {
-  if @scale == 0 { return none }
+  if @scale == 0 or @suffix_width > 0 { return none }
   name = match @scale.abs() {
     3 => "thousand"
     6 => "million"
@@ -63,7 +87,7 @@ internal fn Format.note(self) -> Text? {
 // A true bound, such as <0.01 or >-0.01, or else as much of ~0 as there's room for.
 fn Format.too_small_mark(self, value: Number) -> Text {
   least = Number.power_of_ten(@last_place(), value.is_negative)
-  bound = (if value.is_negative { ">" } else { "<" }) + @numeral(least)
+  bound = (if value.is_negative { ">" } else { "<" }) + @written(least)
   if bound.char_count() <= @width { bound } else if @width >= 2 { "~0" } else { "~" }
 }
 
@@ -71,6 +95,17 @@ fn Format.too_small_mark(self, value: Number) -> Text {
 // 5000.
 fn Format.outlier_mark(self, value: Number) -> Text {
   (if value.is_negative { "<" } else { ">" }).repeat(min(3, @width))
+}
+
+fn Format.written(self, rounded: Number) -> Text { @numeral(rounded) + suffix(@notation, @scale) }
+
+// What follows the digits, to say that they're in units of 10^`power`.
+fn suffix(notation: Notation, power: Int) -> Text {
+  match notation {
+    :plain | :grouped => ""
+    :prefix => prefixes[(power + max_prefix_scale) / 3]
+    :exponent => "e{power}"
+  }
 }
 
 // The sign, digits, commas and point of a number that's been rounded for this format.

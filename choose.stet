@@ -1,6 +1,6 @@
 // Finds the format that suits a column best.
 
-import ./cells { Format, Notation, Width }
+import ./cells { Format, Notation, Width, max_prefix_scale }
 import ./number { Number }
 import ./score { Score }
 import ./survey { Survey }
@@ -55,19 +55,22 @@ fn natural_scale(magnitude: Int) -> Int { magnitude - magnitude.floor_mod(3) }
 
 // The formats in one notation that could win.
 fn candidates(column: Survey, notation: Notation, width: Width) -> List<Format> {
-  scales(column, width)
-    .flat_map(scale => precisions(column, Format { notation, scale, decimals: 0, width }))
+  scales(column, notation, width)
+    .flat_map(scale => precisions(column, Format.new(notation, scale, 0, width)))
 }
 
 // The scales that could win. A lower one overflows or only adds zeros at the end. A higher one
 // hides the ordinary values or only adds zeros at the start.
-fn scales(column: Survey, width: Width) -> List<Int> {
+fn scales(column: Survey, notation: Notation, width: Width) -> List<Int> {
   var found: List<Int> = [0]
   finest = column.finest_place else return found
   lowest = max(finest, column.ordinary_magnitude() - width)
   highest = min(column.magnitude() + 3, column.ordinary_magnitude() + width)
   for scale in natural_scale(lowest)..=highest by 3 {
-    if scale != 0 { found.push(scale) }
+    // Values beyond the last prefix can still use it, as 1000Q does.
+    found.push_unique(
+      if notation is :prefix { scale.clamp(-max_prefix_scale, max_prefix_scale) } else { scale }
+    )
   }
 
   found
@@ -79,7 +82,7 @@ fn precisions(column: Survey, base: Format) -> List<Format> {
   var found = List<Format>(), fewest_outliers = column.ascending.size + 1
   exact = base.scale - (column.finest_place else base.scale)
   for decimals in reverse 0..=exact.clamp(0, base.width) {
-    format = Format { ..base, decimals }
+    format = base.with_decimals(decimals)
     if not can_show(format, column) { continue }
     outliers = count_outliers(format, column.ascending)
     if outliers < fewest_outliers {
@@ -119,5 +122,5 @@ fn without_idle_decimals(format: Format, values: [Number]) -> Format {
     }
   }
 
-  Format { ..format, decimals }
+  format.with_decimals(decimals)
 }

@@ -92,3 +92,19 @@ test "zeros don't make the other values outliers" {
 test "a vast range takes no longer than a small one" {
   expect shown("1e-1000000000000 1 2 1e1000000000000", 4, [:plain]) == "|  <1|   1|   2| >>>|"
 }
+
+test "a prefix or an exponent is shared by every cell, and needs no note" {
+  expect shown("1200000 34500000 400000", 6, [:prefix]) == "|  1.2M| 34.5M|  0.4M|"
+  expect shown("1200000 34500000 400000", 6, [:exponent]) == "| 1.2e6|34.5e6| 0.4e6|"
+  expect shown("0.0000125 0.00034 1e-12", 7, [:prefix]) == "|  12.5µ| 340.0µ|  <0.1µ|"
+  expect shown("999500 12000", 4, [:prefix]) == "|1.0M|  ~0|"
+}
+
+test "each power of 1,000 has its prefix, as far as they go" {
+  var letters = ""
+  for power in -30..=30 by 3 { letters += column("1e{power}", 2, [:prefix]).cells[0].text }
+  expect letters == "1q1r1y1z1a1f1p1n1µ1m 11k1M1G1T1P1E1Z1Y1R1Q"
+  expect shown("1e33", 5, [:prefix]) == "|1000Q|"
+  expect shown("1e-34", 7, [:prefix]) == "|0.0001q|"
+  expect column("1e40", 7, [:prefix]) fails :too_narrow(7)
+}

@@ -1,7 +1,7 @@
 import ./helpers { number_of }
 
 fn score(values: Str) -> Score {
-  tenths = Format { notation: :plain, scale: 0, decimals: 1, width: 5 }
+  tenths = Format.new(:plain, scale: 0, decimals: 1, width: 5)
   Score.of(tenths, values.words().map(number_of))
 }
 
