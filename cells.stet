@@ -4,10 +4,11 @@
 import ./number { Number }
 
 pub type Notation =
-  | plain     // 1234.5
-  | grouped   // 1,234.5
-  | prefix    // 1.2k, with the same SI prefix in every cell.
-  | exponent  // 1.2e3, with the same exponent in every cell.
+  | plain       // 1234.5
+  | grouped     // 1,234.5
+  | prefix      // 1.2k, with the same SI prefix in every cell.
+  | exponent    // 1.2e3, with the same exponent in every cell.
+  | scientific  // 1.2e3 and 4.5e-6, with one digit before the point and an exponent to suit.
 
 // The SI prefixes run from 10^-30 to 10^30.
 pub const max_prefix_scale = 30
@@ -43,20 +44,41 @@ internal fn Format.new(notation: Notation, scale: Int, decimals: Size, width: Wi
   Format { notation, scale, decimals, width, suffix_width: suffix(notation, scale).char_count() }
 }
 
+// Keeps room for the longest exponent among the values, so that their points line up.
+internal fn Format.scientific(values: [Number], decimals: Size, width: Width) -> Format {
+  format = Format.new(:scientific, 0, decimals, width)
+  longest = values.map(value => format.suffix_of(format.round(value)).char_count()).max()
+  Format { ..format, suffix_width: longest else format.suffix_width }
+}
+
 internal fn Format.with_decimals(self, decimals: Size) -> Format { Format { ..self, decimals } }
 
-// The power of ten that a cell's last digit stands for.
-internal fn Format.last_place(self) -> Int { @scale - @decimals }
+// The power of ten that the last digit stands for in a value's cell.
+fn Format.last_place(self, value: Number) -> Int {
+  power = if @notation is :scientific and not value.is_zero() { value.magnitude() } else { @scale }
+  power - @decimals
+}
+
+internal fn Format.round(self, value: Number) -> Number {
+  place = @last_place(value)
+  rounded = value.round(place)
+
+  // 9.96e3 becomes 1.0e4, and not 10.0e3.
+  has_extra_digit = @notation is :scientific and rounded.digits.size > @decimals + 1
+  if has_extra_digit { value.round(place + 1) } else { rounded }
+}
 
 internal fn Format.reading(self, value: Number) -> Reading {
-  place = @last_place()
-
   // This comes before rounding, which would write out every zero of 1e1000000.
-  if not value.is_zero() and value.magnitude() - place >= @width { return :outlier }
+  if not value.is_zero() and value.magnitude() - @last_place(value) >= @width { return :outlier }
 
   // It's the rounded number that has to fit, since 999.96 gains a digit as 1,000.0.
-  rounded = value.round(place)
+  rounded = @round(value)
   if rounded.is_zero() and not value.is_zero() { return :too_small }
+  if @notation is :scientific and @suffix_of(rounded).char_count() > @suffix_width {
+    return :outlier
+  }
+
   if @numeral_size(rounded) + @suffix_width > @width { :outlier } else { :number(rounded) }
 }
 
@@ -86,7 +108,7 @@ internal fn Format.note(self) -> Text? {
 
 // A true bound, such as <0.01 or >-0.01, or else as much of ~0 as there's room for.
 fn Format.too_small_mark(self, value: Number) -> Text {
-  least = Number.power_of_ten(@last_place(), value.is_negative)
+  least = Number.power_of_ten(@last_place(value), value.is_negative)
   bound = (if value.is_negative { ">" } else { "<" }) + @written(least)
   if bound.char_count() <= @width { bound } else if @width >= 2 { "~0" } else { "~" }
 }
@@ -97,14 +119,20 @@ fn Format.outlier_mark(self, value: Number) -> Text {
   (if value.is_negative { "<" } else { ">" }).repeat(min(3, @width))
 }
 
-fn Format.written(self, rounded: Number) -> Text { @numeral(rounded) + suffix(@notation, @scale) }
+fn Format.written(self, rounded: Number) -> Text {
+  @numeral(rounded) + @suffix_of(rounded).pad_end(@suffix_width)
+}
+
+fn Format.suffix_of(self, rounded: Number) -> Text {
+  suffix(@notation, rounded.exponent + @decimals)
+}
 
 // What follows the digits, to say that they're in units of 10^`power`.
 fn suffix(notation: Notation, power: Int) -> Text {
   match notation {
     :plain | :grouped => ""
     :prefix => prefixes[(power + max_prefix_scale) / 3]
-    :exponent => "e{power}"
+    :exponent | :scientific => "e{power}"
   }
 }
 

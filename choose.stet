@@ -55,8 +55,21 @@ fn natural_scale(magnitude: Int) -> Int { magnitude - magnitude.floor_mod(3) }
 
 // The formats in one notation that could win.
 fn candidates(column: Survey, notation: Notation, width: Width) -> List<Format> {
+  if notation is :scientific { return finest_scientific(column.ascending, width) }
   scales(column, notation, width)
     .flat_map(scale => precisions(column, Format.new(notation, scale, 0, width)))
+}
+
+// Scientific notation never marks a value, so only the most decimals that they all have room for
+// could win.
+fn finest_scientific(values: [Number], width: Width) -> List<Format> {
+  most_digits = values.map(value => value.digits.size).max() else 0
+  for decimals in reverse 0..most_digits.clamp(1, width) {
+    format = Format.scientific(values, decimals, width)
+    if values.all(value => format.reading(value) is :number(_)) { return [format] }
+  }
+
+  []
 }
 
 // The scales that could win. A lower one overflows or only adds zeros at the end. A higher one

@@ -108,3 +108,20 @@ test "each power of 1,000 has its prefix, as far as they go" {
   expect shown("1e-34", 7, [:prefix]) == "|0.0001q|"
   expect column("1e40", 7, [:prefix]) fails :too_narrow(7)
 }
+
+test "scientific notation spans any range, with the points lined up" {
+  values = "0.00412 12.5 0 56000 4200000000"
+  expect shown(values, 7, [:scientific]) == "|4.12e-3|1.25e1 |0.00e0 |5.60e4 |4.20e9 |"
+  expect column("1 1e-100", 5, [:scientific]) fails :too_narrow(5)
+}
+
+test "rounding that adds a digit raises the exponent, which may need more room" {
+  expect shown("9996 -1234", 7, [:scientific]) == "| 1.00e4|-1.23e3|"
+  expect shown("9.9996e9 1234", 7, [:scientific]) == "|1.00e10|1.23e3 |"
+  expect shown("9.99996e-10 1234", 7, [:scientific]) == "|1.00e-9|1.23e3 |"
+}
+
+test "scientific notation wins for spread values, and loses for close ones" {
+  expect shown("0.001 0.002 1e9 2e9", 4, [:plain, :scientific]) == "|1e-3|2e-3|1e9 |2e9 |"
+  expect shown("1001e6 1002e6", 4, [:scientific, :plain]) == "|1001|1002|in millions"
+}
