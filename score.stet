@@ -32,6 +32,7 @@ pub fn Score.of(format: Format, values: [Number]) -> Score {
 type Row { value: read Number, reading: Reading }
 
 fn Score.add_losses(edit self, row: Row) {
+  if row.value.is_zero() { return }
   var lost: Int = row.value.digits.size
   match row.reading {
     :outlier => @outliers += 1

@@ -18,3 +18,8 @@ test "each kind of loss is counted" {
   expect score("0.012 1.5 2.34 56.78 123456")
     == Score { told_apart: 5, outliers: 1, too_small: 1, rough: 1, digits_lost: 10 }
 }
+
+test "zero loses nothing at any scale" {
+  millions = Format.new(:plain, scale: 6, decimals: 0, width: 5)
+  expect Score.of(millions, [number_of("0")]) == Score { told_apart: 1 }
+}
