@@ -1,6 +1,8 @@
 // Exact decimal numbers, and rounding them. It all works on the digits themselves, so a value may
 // have any number of them, and 1e1000000 costs no more than 1.
 
+part proofs/number
+
 import decimal { Unbounded }
 
 // The number `digits` × 10^`exponent`. The digits have no leading zero, so zero has none at all.
@@ -10,12 +12,21 @@ pub type Number {
   pub readonly digits: Text,
   pub readonly exponent: Int,
 }
+  claim is_numeral(@digits)
+  claim not @is_negative or @digits.size > 0
 
 pub fn Number.of(value: Unbounded) -> Number {
   text = "{value}"
   written = decimal.split(text) else panic("a decimal prints as a number")
   (digits, exponent) = written.significant()
-  Number { is_negative: value.is_negative, digits, exponent }
+  Number.new(value.is_negative, digits, exponent)
+}
+
+fn Number.new(is_negative: Bool, take digits: Text, exponent: Int) -> Number {
+  require digits.bytes.all(digit => '0' <= digit <= '9')
+  require if digits.is_empty() { not is_negative } else { digits[0] != '0' }
+
+  Number { is_negative, digits, exponent }
 }
 
 pub fn Number.power_of_ten(exponent: Int, is_negative: Bool) -> Number {
@@ -46,10 +57,17 @@ pub fn Number.is_nearer_zero_than(self, other: Number) -> Bool {
 
 // Rounds to the nearest multiple of 10^`place`, with ties going away from zero.
 pub fn Number.round(self, place: Int) -> Number {
+  claim result.exponent == place and rounds_to(self, result)
+
   kept = @digits.size + @exponent - place
+  proof {
+    if kept < @digits.size { dropping(@digits, kept) }
+  }
+
   digits: Text = if @is_zero() or kept < 0 {
     ""
   } else if kept >= @digits.size {
+    proof adding_zeros(@digits, "0".repeat(kept - @digits.size))
     @digits + "0".repeat(kept - @digits.size)
   } else if @digits[kept] >= '5' {
     plus_one(@digits[..kept])
@@ -61,9 +79,45 @@ pub fn Number.round(self, place: Int) -> Number {
 }
 
 fn plus_one(digits: Str) -> Text {
+  proved require is_numeral(digits)
+  claim is_numeral(result) and value_of(result) == value_of(digits) + 1
+
+  proof all_nines(digits)
+  proof adding_zeros("1", "0".repeat(digits.size))
   at = digits.bytes.find_last_where(digit => digit != '9') else return "1" + "0".repeat(digits.size)
 
   var raised: Text = digits[..at]
   raised.push(digits[at] + 1)
+  proof {
+    all_nines(digits.bytes[at + 1..])
+    prove digits.bytes == digits.bytes[..at + 1] + digits.bytes[at + 1..]
+    joining(digits.bytes[..at + 1], digits.bytes[at + 1..])
+    prove value_of(raised) == value_of(digits.bytes[..at + 1]) + 1
+    adding_zeros(raised, "0".repeat(digits.size - at - 1))
+  }
+
   raised + "0".repeat(digits.size - at - 1)
+}
+
+// The claims are written in terms of these definitions, which never run.
+
+pub spec fn all_digits(text: [u8]) -> Bool {
+  every byte in text { '0' <= byte <= '9' }
+}
+
+pub spec fn is_numeral(text: [u8]) -> Bool {
+  all_digits(text) and (text.size == 0 or text[0] != '0')
+}
+
+pub spec fn value_of(digits: [u8]) -> Int { value_of_digits(digits, 10) }
+
+// The distance from zero in units of 10^`unit`, which mustn't be coarser than the last digit.
+pub spec fn Number.size_in(self, unit: Int) -> Int { value_of(@digits) * pow10(@exponent - unit) }
+
+// Whether `rounded` is within half of its last digit of `value`, and farther from zero in a tie.
+pub spec fn rounds_to(value: Number, rounded: Number) -> Bool {
+  unit = min(value.exponent, rounded.exponent)
+  step = pow10(rounded.exponent - unit)
+  -step < 2 * (rounded.size_in(unit) - value.size_in(unit)) <= step
+    and (rounded.digits.size == 0 or rounded.is_negative == value.is_negative)
 }
