@@ -1,7 +1,7 @@
 // A format that a column's cells share, and how a value looks in it. What a cell says (a Reading)
 // is decided apart from how it's written, so formats can be compared without writing any text.
 
-import ./number { Number }
+import ./number { Number, all_digits, leading_zeros, reaches_place, rounds_to, value_of }
 
 pub type Notation =
   | plain       // 1234.5
@@ -26,6 +26,7 @@ pub type Format {
   pub readonly width: Width,
   suffix_width: Size,  // How much of the width is kept for a prefix or an exponent.
 }
+  claim @notation is :scientific or suffix(@notation, @scale).char_count() == @suffix_width
 
 Format is Equal
 
@@ -69,11 +70,26 @@ internal fn Format.round(self, value: Number) -> Number {
 }
 
 internal fn Format.reading(self, value: Number) -> Reading {
+  claim if result is :number(rounded) {
+    rounds_to(value, rounded) and rounded.sign() == value.sign()
+  }
+
+  claim if result is :number(rounded) and @notation is not :scientific {
+    rounded.exponent == @scale - @decimals
+  }
+
+  claim (result is :too_small)
+    == (@notation is not :scientific and is_under_half(value, @scale - @decimals))
+
+  proof reaches_place(value, @scale - @decimals)
+  proof reaches_place(value, value.exponent + value.digits.size - 1 - @decimals)
+
   // This comes before rounding, which would write out every zero of 1e1000000.
   if not value.is_zero() and value.magnitude() - @last_place(value) >= @width { return :outlier }
 
   // It's the rounded number that has to fit, since 999.96 gains a digit as 1,000.0.
   rounded = @round(value)
+  proof reaches_place(rounded, rounded.exponent)
   if rounded.is_zero() and not value.is_zero() { return :too_small }
   if @notation is :scientific and @suffix_of(rounded).char_count() > @suffix_width {
     return :outlier
@@ -83,6 +99,14 @@ internal fn Format.reading(self, value: Number) -> Reading {
 }
 
 internal fn Format.cell(self, value: Number) -> Cell {
+  claim result.text.char_count() == @width
+  claim match @reading(value) {
+    :number(rounded) => result == Cell { text: @written(rounded).pad_start(@width), kind: :number }
+    :too_small => result.kind is :too_small
+      and any byte in result.text.bytes { byte is '<' | '>' | '~' }
+    :outlier => result.kind is :outlier
+  }
+
   (text, kind) = match @reading(value) {
     :number(rounded) => (@written(rounded), Kind.number)
     :too_small => (@too_small_mark(value), Kind.too_small)
@@ -138,11 +162,23 @@ fn suffix(notation: Notation, power: Int) -> Text {
 
 // The sign, digits, commas and point of a number that's been rounded for this format.
 fn Format.numeral(self, rounded: Number) -> Text {
+  claim result.size == @numeral_size(rounded)
+  claim value_of(digits_in(result)) == value_of(rounded.digits)
+  claim (result[0] == '-') == rounded.is_negative
+  claim @decimals == 0 or result[result.size - @decimals - 1] == '.'
+
   digits = "0".repeat(@decimals + 1 - rounded.digits.size) + rounded.digits
   point = digits.size - @decimals
   var text: Text = if rounded.is_negative { "-" } else { "" }
   if @notation is :grouped { text += with_commas(digits[..point]) } else { text += digits[..point] }
   if @decimals > 0 { text += "." + digits[point..] }
+  proof {
+    prove digits_in(digits.bytes[..point]) == digits.bytes[..point]
+    prove digits_in(digits.bytes[point..]) == digits.bytes[point..]
+    prove digits_in(text) == digits.bytes
+    leading_zeros("0".repeat(@decimals + 1 - rounded.digits.size), rounded.digits)
+  }
+
   text
 }
 
@@ -154,11 +190,33 @@ fn Format.numeral_size(self, rounded: Number) -> Int {
 }
 
 fn with_commas(digits: Str) -> Text {
+  claim digits.size == 0
+    or result.size == digits.size + (digits.size - 1) / 3 and result[0] == digits[0]
+  claim digits_in(result) == digits_in(digits)
+
   var text = ""
   for at, digit in digits.bytes {
+    invariant if at == 0 {
+      text.size == 0
+    } else {
+      text.size == at + (digits.size - 1) / 3 - (digits.size - at) / 3 and text[0] == digits[0]
+    }
+
+    invariant digits_in(text) == digits_in(digits.bytes[..at])
+
     if at > 0 and (digits.size - at) % 3 == 0 { text.push(',') }
     text.push(digit)
   }
 
   text
+}
+
+// The claims are written in terms of these definitions, which never run.
+
+spec fn digits_in(text: [u8]) -> [u8] { text.filter(byte => '0' <= byte <= '9') }
+
+// Whether a value isn't zero, but is less than half of 10^`place` from it.
+spec fn is_under_half(value: Number, place: Int) -> Bool {
+  unit = min(value.exponent, place)
+  0 < 2 * value.size_in(unit) < pow10(place - unit)
 }

@@ -23,10 +23,16 @@ Cost is Ordered
 
 // Returns none if no permitted format can show the values.
 pub fn best_format(values: [Number], width: Width, notations: [Notation]) -> Format? {
+  claim if result is some(format) { format.width == width and notations.has(format.notation) }
+
   column = Survey.of(values)
   var ranked = List<(Cost, Format)>()
   for preference, notation in notations {
+    invariant every entry in ranked { entry.1.width == width and notations.has(entry.1.notation) }
+
     for format in candidates(column, notation, width) {
+      invariant every entry in ranked { entry.1.width == width and notations.has(entry.1.notation) }
+
       ranked.push((Cost.of(format, column, preference), format))
     }
   }
@@ -55,6 +61,8 @@ fn natural_scale(magnitude: Int) -> Int { magnitude - magnitude.floor_mod(3) }
 
 // The formats in one notation that could win.
 fn candidates(column: Survey, notation: Notation, width: Width) -> List<Format> {
+  claim every format in result { format.width == width and format.notation == notation }
+
   if notation is :scientific { return finest_scientific(column.ascending, width) }
   scales(column, notation, width)
     .flat_map(scale => precisions(column, Format.new(notation, scale, 0, width)))
@@ -92,6 +100,10 @@ fn scales(column: Survey, notation: Notation, width: Width) -> List<Int> {
 // The precisions that could win in one notation and scale. More decimals never cost more, unless
 // they crowd out a value, so this keeps only the finest for each number of outliers.
 fn precisions(column: Survey, base: Format) -> List<Format> {
+  claim every format in result {
+    format.width == base.width and format.notation == base.notation
+  }
+
   var found = List<Format>(), fewest_outliers = column.ascending.size + 1
   exact = base.scale - (column.finest_place else base.scale)
   for decimals in reverse 0..=exact.clamp(0, base.width) {

@@ -39,6 +39,18 @@ pub Problem is Shown {
 // Formats the values as cells of exactly `width` characters. List the notations that you like best
 // first, since that decides between formats that show the values equally well.
 pub fn fit(values: [Unbounded], width: Int, notations: [Notation]) -> Column fails Problem {
+  claim if succeeds { result.cells.size == values.size }
+  claim if succeeds {
+    every cell in result.cells { cell.text.char_count() == width }
+  }
+
+  claim if succeeds { notations.has(result.format.notation) }
+
+  // One format makes every cell, so what's proved of formats holds for the column.
+  claim if succeeds {
+    every index, cell in result.cells { cell == result.format.cell(Number.of(values[index])) }
+  }
+
   if notations.is_empty() { fail :no_notations }
   if width < 1 { fail :too_narrow(width) }
 

@@ -67,7 +67,7 @@ pub fn Number.round(self, place: Int) -> Number {
   digits: Text = if @is_zero() or kept < 0 {
     ""
   } else if kept >= @digits.size {
-    proof adding_zeros(@digits, "0".repeat(kept - @digits.size))
+    proof trailing_zeros(@digits, "0".repeat(kept - @digits.size))
     @digits + "0".repeat(kept - @digits.size)
   } else if @digits[kept] >= '5' {
     plus_one(@digits[..kept])
@@ -83,7 +83,7 @@ fn plus_one(digits: Str) -> Text {
   claim is_numeral(result) and value_of(result) == value_of(digits) + 1
 
   proof all_nines(digits)
-  proof adding_zeros("1", "0".repeat(digits.size))
+  proof trailing_zeros("1", "0".repeat(digits.size))
   at = digits.bytes.find_last_where(digit => digit != '9') else return "1" + "0".repeat(digits.size)
 
   var raised: Text = digits[..at]
@@ -93,7 +93,7 @@ fn plus_one(digits: Str) -> Text {
     prove digits.bytes == digits.bytes[..at + 1] + digits.bytes[at + 1..]
     joining(digits.bytes[..at + 1], digits.bytes[at + 1..])
     prove value_of(raised) == value_of(digits.bytes[..at + 1]) + 1
-    adding_zeros(raised, "0".repeat(digits.size - at - 1))
+    trailing_zeros(raised, "0".repeat(digits.size - at - 1))
   }
 
   raised + "0".repeat(digits.size - at - 1)

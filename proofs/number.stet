@@ -28,6 +28,18 @@ pub proof fn length_bounds(digits: [u8]) {
   if digits.size > 0 { length_bounds(digits[..digits.size - 1]) }
 }
 
+// A number whose first digit is at or above a place is at least 10 to that power.
+pub proof fn reaches_place(value: Number, place: Int) {
+  claim if value.digits.size > 0 and place < value.exponent + value.digits.size {
+    pow10(place - value.exponent) <= value_of(value.digits)
+  }
+
+  length_bounds(value.digits)
+  if place < value.exponent + value.digits.size {
+    pow10_grows(place - value.exponent, value.digits.size - 1)
+  }
+}
+
 proof fn all_zeros(digits: [u8]) {
   require every digit in digits { digit == '0' }
   claim value_of(digits) == 0
@@ -41,11 +53,19 @@ proof fn all_nines(digits: [u8]) {
   if digits.size > 0 { all_nines(digits[..digits.size - 1]) }
 }
 
-proof fn adding_zeros(front: [u8], back: [u8]) {
+proof fn trailing_zeros(front: [u8], back: [u8]) {
   require every digit in back { digit == '0' }
   claim value_of(front + back) == value_of(front) * pow10(back.size)
 
   all_zeros(back)
+  joining(front, back)
+}
+
+pub proof fn leading_zeros(front: [u8], back: [u8]) {
+  require every digit in front { digit == '0' }
+  claim value_of(front + back) == value_of(back)
+
+  all_zeros(front)
   joining(front, back)
 }
 
