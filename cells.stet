@@ -61,6 +61,8 @@ fn Format.last_place(self, value: Number) -> Int {
 }
 
 internal fn Format.round(self, value: Number) -> Number {
+  claim if @notation is :scientific and not value.is_zero() { result.digits.size == @decimals + 1 }
+
   place = @last_place(value)
   rounded = value.round(place)
 

@@ -58,6 +58,10 @@ pub fn Number.is_nearer_zero_than(self, other: Number) -> Bool {
 // Rounds to the nearest multiple of 10^`place`, with ties going away from zero.
 pub fn Number.round(self, place: Int) -> Number {
   claim result.exponent == place and rounds_to(self, result)
+  claim if @digits.size > 0 and place <= @exponent + @digits.size {
+    kept = @digits.size + @exponent - place
+    result.digits.size == kept + Int(adds_digit(@digits, kept))
+  }
 
   kept = @digits.size + @exponent - place
   proof {
@@ -81,6 +85,7 @@ pub fn Number.round(self, place: Int) -> Number {
 fn plus_one(digits: Str) -> Text {
   proved require is_numeral(digits)
   claim is_numeral(result) and value_of(result) == value_of(digits) + 1
+  claim result.size == digits.size + Int(every digit in digits.bytes { digit == '9' })
 
   proof all_nines(digits)
   proof trailing_zeros("1", "0".repeat(digits.size))
@@ -110,6 +115,11 @@ pub spec fn is_numeral(text: [u8]) -> Bool {
 }
 
 pub spec fn value_of(digits: [u8]) -> Int { value_of_digits(digits, 10) }
+
+// Whether rounding to the first `kept` digits carries out of them, as it does for 99|7.
+pub spec fn adds_digit(digits: [u8], kept: Int) -> Bool {
+  0 <= kept < digits.size and digits[kept] >= '5' and every at in 0..kept { digits[at] == '9' }
+}
 
 // The distance from zero in units of 10^`unit`, which mustn't be coarser than the last digit.
 pub spec fn Number.size_in(self, unit: Int) -> Int { value_of(@digits) * pow10(@exponent - unit) }

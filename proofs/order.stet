@@ -1,0 +1,118 @@
+// Lemmas for the rule about order. Numbers are compared by their sizes in one `unit`, which is a
+// power of ten that's fine enough to make them all whole.
+
+part of proved
+
+proof fn finer_unit(value: Number, coarse: Int, unit: Int) {
+  require unit <= coarse <= value.exponent
+  claim value.size_in(unit) == value.size_in(coarse) * pow10(coarse - unit)
+
+  pow10_of_sum(value.exponent - coarse, coarse - unit)
+}
+
+proof fn size_bounds(value: Number, unit: Int) {
+  require unit <= value.exponent
+
+  spec length = value.exponent + value.digits.size - unit
+  claim value.size_in(unit) < pow10(length)
+  claim if value.digits.size > 0 {
+    pow10(length - 1) <= value.size_in(unit)
+  } else {
+    value.size_in(unit) == 0
+  }
+
+  step = pow10(value.exponent - unit)
+  length_bounds(value.digits)
+  pow10_of_sum(value.digits.size, value.exponent - unit)
+  scaling_keeps_order(value_of(value.digits), pow10(value.digits.size), step)
+  if value.digits.size > 0 {
+    pow10_of_sum(value.digits.size - 1, value.exponent - unit)
+    scaling_keeps_order(value_of(value.digits), pow10(value.digits.size - 1), step)
+  }
+}
+
+proof fn comparing_in(a: Number, b: Number, unit: Int) {
+  require unit <= a.exponent, unit <= b.exponent
+  claim is_at_most(a, b) == (amount_in(a, unit) <= amount_in(b, unit))
+  claim amount_in(a, unit).sign() == a.sign() and amount_in(b, unit).sign() == b.sign()
+
+  coarse = min(a.exponent, b.exponent)
+  finer_unit(a, coarse, unit)
+  finer_unit(b, coarse, unit)
+  size_bounds(a, unit)
+  size_bounds(b, unit)
+  scaling_keeps_order(amount_in(a, coarse), amount_in(b, coarse), pow10(coarse - unit))
+}
+
+proof fn rounding_in(value: Number, rounded: Number, unit: Int) {
+  require rounds_to(value, rounded), unit <= value.exponent, unit <= rounded.exponent
+
+  spec step = pow10(rounded.exponent - unit)
+  claim -step < 2 * (rounded.size_in(unit) - value.size_in(unit)) <= step
+
+  coarse = min(value.exponent, rounded.exponent)
+  error = 2 * (rounded.size_in(coarse) - value.size_in(coarse))
+  finer_unit(value, coarse, unit)
+  finer_unit(rounded, coarse, unit)
+  pow10_of_sum(rounded.exponent - coarse, coarse - unit)
+  scaling_keeps_order(error, pow10(rounded.exponent - coarse), pow10(coarse - unit))
+  scaling_keeps_order(-pow10(rounded.exponent - coarse), error, pow10(coarse - unit))
+}
+
+// The first digit of a larger number is in the same place or a higher one.
+proof fn first_places_keep_order(near: Number, far: Number, unit: Int) {
+  require unit <= near.exponent, unit <= far.exponent
+  require near.digits.size > 0, near.size_in(unit) <= far.size_in(unit)
+  claim far.digits.size > 0
+  claim near.exponent + near.digits.size <= far.exponent + far.digits.size
+
+  size_bounds(near, unit)
+  size_bounds(far, unit)
+  (near_end, far_end) = (near.exponent + near.digits.size, far.exponent + far.digits.size)
+  if far_end < near_end { pow10_grows(far_end - unit, near_end - unit - 1) }
+}
+
+proof fn rounding_keeps_order(near: Number, far: Number, inner: Number, outer: Number, unit: Int) {
+  require rounds_to(near, inner), rounds_to(far, outer), inner.exponent == outer.exponent
+  require unit <= near.exponent, unit <= far.exponent, unit <= inner.exponent
+  require near.size_in(unit) <= far.size_in(unit)
+  claim inner.size_in(unit) <= outer.size_in(unit) and inner.digits.size <= outer.digits.size
+
+  rounding_in(near, inner, unit)
+  rounding_in(far, outer, unit)
+  scaling_keeps_order(value_of(inner.digits), value_of(outer.digits), pow10(inner.exponent - unit))
+  if inner.digits.size > 0 { first_places_keep_order(inner, outer, unit) }
+}
+
+proof fn distances_keep_order(format: Format, near: Number, far: Number, unit: Int) {
+  require format.notation is not :scientific, near.is_negative == far.is_negative
+  require format.reading(near) returns _, format.reading(far) returns _
+  require unit <= near.exponent, unit <= far.exponent, unit <= format.scale - format.decimals
+  require near.digits.size > 0, near.size_in(unit) <= far.size_in(unit)
+  claim distance(format.reading(near)) <= distance(format.reading(far))
+
+  first_places_keep_order(near, far, unit)
+  if format.reading(far) is not :outlier {
+    rounding_keeps_order(near, far, format.round(near), format.round(far), unit)
+  }
+}
+
+// In scientific notation, the two may be rounded at different places. Both get the same number of
+// digits, so the one at the higher place is larger, and that can only be `far`.
+proof fn sizes_keep_order(format: Format, near: Number, far: Number, unit: Int) {
+  require format.round(near) returns _, format.round(far) returns _
+  require unit <= near.exponent, unit <= far.exponent
+  require unit < format.round(near).exponent, unit < format.round(far).exponent
+  require near.digits.size > 0, near.size_in(unit) <= far.size_in(unit)
+  claim format.round(near).size_in(unit) <= format.round(far).size_in(unit)
+
+  (inner, outer) = (format.round(near), format.round(far))
+  first_places_keep_order(near, far, unit)
+  if inner.exponent == outer.exponent {
+    rounding_keeps_order(near, far, inner, outer, unit)
+  } else if inner.exponent > outer.exponent {
+    rounding_keeps_order(near, far, near.round(near.magnitude() - format.decimals), outer, unit)
+  } else if outer.size_in(unit) < inner.size_in(unit) {
+    first_places_keep_order(outer, inner, unit)
+  }
+}

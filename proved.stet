@@ -1,0 +1,58 @@
+// The rule about order, which compares two cells. This file is only here for its proofs.
+
+part proofs/order
+
+import ./cells { Format, Reading }
+import ./number { Number, length_bounds, rounds_to, value_of }
+
+// A larger value never displays as a smaller number.
+pub proof fn numbers_keep_order(format: Format, lesser: Number, larger: Number) {
+  require is_at_most(lesser, larger)
+  require format.reading(lesser) returns _, format.reading(larger) returns _
+
+  claim if format.reading(lesser) is :number(low) and format.reading(larger) is :number(high) {
+    is_at_most(low, high)
+  }
+
+  if format.reading(lesser) is :number(low) and format.reading(larger) is :number(high) {
+    unit = min(min(lesser.exponent, larger.exponent), min(low.exponent, high.exponent) - 1)
+    comparing_in(lesser, larger, unit)
+    comparing_in(low, high, unit)
+    if lesser.sign() > 0 { sizes_keep_order(format, lesser, larger, unit) }
+    if larger.sign() < 0 { sizes_keep_order(format, larger, lesser, unit) }
+  }
+}
+
+// From the least value to the greatest, cells run: <<<, negative numbers, tiny negative values,
+// zero, tiny positive values, positive numbers, >>>. Scientific notation is only used if it needs
+// no marks.
+pub proof fn marks_keep_order(format: Format, lesser: Number, larger: Number) {
+  require is_at_most(lesser, larger), format.notation is not :scientific
+  require format.reading(lesser) returns _, format.reading(larger) returns _
+
+  claim zone(lesser, format.reading(lesser)) <= zone(larger, format.reading(larger))
+
+  unit = min(min(lesser.exponent, larger.exponent), format.scale - format.decimals)
+  comparing_in(lesser, larger, unit)
+  if lesser.sign() > 0 { distances_keep_order(format, lesser, larger, unit) }
+  if larger.sign() < 0 { distances_keep_order(format, larger, lesser, unit) }
+}
+
+spec fn is_at_most(a: Number, b: Number) -> Bool {
+  unit = min(a.exponent, b.exponent)
+  amount_in(a, unit) <= amount_in(b, unit)
+}
+
+spec fn amount_in(value: Number, unit: Int) -> Int {
+  if value.is_negative { -value.size_in(unit) } else { value.size_in(unit) }
+}
+
+spec fn zone(value: Number, reading: Reading) -> Int { value.sign() * distance(reading) }
+
+spec fn distance(reading: Reading) -> Int {
+  match reading {
+    :too_small => 1
+    :number(_) => 2
+    :outlier => 3
+  }
+}
