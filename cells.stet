@@ -107,6 +107,7 @@ internal fn Format.cell(self, value: Number) -> Cell {
     :too_small => result.kind is :too_small
       and any byte in result.text.bytes { byte is '<' | '>' | '~' }
     :outlier => result.kind is :outlier
+      and result.text[result.text.size - 1] == if value.is_negative { '<' } else { '>' }
   }
 
   (text, kind) = match @reading(value) {

@@ -51,6 +51,19 @@ pub fn fit(values: [Unbounded], width: Int, notations: [Notation]) -> Column fai
     every index, cell in result.cells { cell == result.format.cell(Number.of(values[index])) }
   }
 
+  // No value is hidden without being handed back.
+  claim if succeeds {
+    every index, cell in result.cells {
+      (cell.kind is :outlier) == any outlier in result.outliers { outlier.index == index }
+    }
+  }
+
+  claim if succeeds {
+    every outlier in result.outliers {
+      outlier.index < values.size and outlier.value == values[outlier.index]
+    }
+  }
+
   if notations.is_empty() { fail :no_notations }
   if width < 1 { fail :too_narrow(width) }
 
@@ -59,6 +72,16 @@ pub fn fit(values: [Unbounded], width: Int, notations: [Notation]) -> Column fai
   shown = numbers.map(number => format.cell(number))
   var outliers = List<Outlier>()
   for index, cell in shown {
+    invariant every outlier in outliers {
+      outlier.index < index
+        and shown[outlier.index].kind is :outlier
+        and outlier.value == values[outlier.index]
+    }
+
+    invariant every at in 0..index {
+      shown[at].kind is not :outlier or any outlier in outliers { outlier.index == at }
+    }
+
     if cell.kind is :outlier { outliers.push(Outlier { index, value: values[index] }) }
   }
 
