@@ -91,7 +91,6 @@ internal fn Format.reading(self, value: Number) -> Reading {
 
   // It's the rounded number that has to fit, since 999.96 gains a digit as 1,000.0.
   rounded = @round(value)
-  proof reaches_place(rounded, rounded.exponent)
   if rounded.is_zero() and not value.is_zero() { return :too_small }
   if @notation is :scientific and @suffix_of(rounded).char_count() > @suffix_width {
     return :outlier
@@ -204,8 +203,6 @@ fn with_commas(digits: Str) -> Text {
     } else {
       text.size == at + (digits.size - 1) / 3 - (digits.size - at) / 3 and text[0] == digits[0]
     }
-
-    invariant digits_in(text) == digits_in(digits.bytes[..at])
 
     if at > 0 and (digits.size - at) % 3 == 0 { text.push(',') }
     text.push(digit)

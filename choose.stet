@@ -31,8 +31,6 @@ pub fn best_format(values: [Number], width: Width, notations: [Notation]) -> For
     invariant every entry in ranked { entry.1.width == width and notations.has(entry.1.notation) }
 
     for format in candidates(column, notation, width) {
-      invariant every entry in ranked { entry.1.width == width and notations.has(entry.1.notation) }
-
       ranked.push((Cost.of(format, column, preference), format))
     }
   }

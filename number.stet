@@ -87,15 +87,12 @@ fn plus_one(digits: Str) -> Text {
   claim is_numeral(result) and value_of(result) == value_of(digits) + 1
   claim result.size == digits.size + Int(every digit in digits.bytes { digit == '9' })
 
-  proof all_nines(digits)
-  proof trailing_zeros("1", "0".repeat(digits.size))
   at = digits.bytes.find_last_where(digit => digit != '9') else return "1" + "0".repeat(digits.size)
 
   var raised: Text = digits[..at]
   raised.push(digits[at] + 1)
   proof {
     all_nines(digits.bytes[at + 1..])
-    prove digits.bytes == digits.bytes[..at + 1] + digits.bytes[at + 1..]
     joining(digits.bytes[..at + 1], digits.bytes[at + 1..])
     prove value_of(raised) == value_of(digits.bytes[..at + 1]) + 1
     trailing_zeros(raised, "0".repeat(digits.size - at - 1))

@@ -5,10 +5,7 @@ part of number
 proof fn joining(front: [u8], back: [u8]) {
   claim value_of(front + back) == value_of(front) * pow10(back.size) + value_of(back)
 
-  if back.size > 0 {
-    joining(front, back[..back.size - 1])
-    prove (front + back)[..front.size + back.size - 1] == front + back[..back.size - 1]
-  }
+  if back.size > 0 { joining(front, back[..back.size - 1]) }
 }
 
 // The first digit says which tenth of the range a number is in.
@@ -35,9 +32,6 @@ pub proof fn reaches_place(value: Number, place: Int) {
   }
 
   length_bounds(value.digits)
-  if place < value.exponent + value.digits.size {
-    pow10_grows(place - value.exponent, value.digits.size - 1)
-  }
 }
 
 proof fn all_zeros(digits: [u8]) {
@@ -57,7 +51,6 @@ proof fn trailing_zeros(front: [u8], back: [u8]) {
   require every digit in back { digit == '0' }
   claim value_of(front + back) == value_of(front) * pow10(back.size)
 
-  all_zeros(back)
   joining(front, back)
 }
 
@@ -66,7 +59,6 @@ pub proof fn leading_zeros(front: [u8], back: [u8]) {
   claim value_of(front + back) == value_of(back)
 
   all_zeros(front)
-  joining(front, back)
 }
 
 // The first digit that's dropped says whether the dropped part is at least half a step.
@@ -80,13 +72,8 @@ proof fn dropping(digits: [u8], kept: Int) {
     0 <= dropped < step and (digits[kept] >= '5') == (2 * dropped >= step)
   }
 
-  if kept < 0 {
-    length_bounds(digits)
-    pow10_grows(digits.size + 1, digits.size - kept)
-  } else {
-    prove digits == digits[..kept] + digits[kept..]
+  if kept >= 0 {
     joining(digits[..kept], digits[kept..])
     first_digit_bounds(digits[kept..])
-    length_bounds(digits[kept..])
   }
 }

@@ -21,14 +21,8 @@ proof fn size_bounds(value: Number, unit: Int) {
     value.size_in(unit) == 0
   }
 
-  step = pow10(value.exponent - unit)
   length_bounds(value.digits)
   pow10_of_sum(value.digits.size, value.exponent - unit)
-  scaling_keeps_order(value_of(value.digits), pow10(value.digits.size), step)
-  if value.digits.size > 0 {
-    pow10_of_sum(value.digits.size - 1, value.exponent - unit)
-    scaling_keeps_order(value_of(value.digits), pow10(value.digits.size - 1), step)
-  }
 }
 
 proof fn comparing_in(a: Number, b: Number, unit: Int) {
@@ -41,7 +35,6 @@ proof fn comparing_in(a: Number, b: Number, unit: Int) {
   finer_unit(b, coarse, unit)
   size_bounds(a, unit)
   size_bounds(b, unit)
-  scaling_keeps_order(amount_in(a, coarse), amount_in(b, coarse), pow10(coarse - unit))
 }
 
 proof fn rounding_in(value: Number, rounded: Number, unit: Int) {
@@ -51,12 +44,8 @@ proof fn rounding_in(value: Number, rounded: Number, unit: Int) {
   claim -step < 2 * (rounded.size_in(unit) - value.size_in(unit)) <= step
 
   coarse = min(value.exponent, rounded.exponent)
-  error = 2 * (rounded.size_in(coarse) - value.size_in(coarse))
   finer_unit(value, coarse, unit)
-  finer_unit(rounded, coarse, unit)
   pow10_of_sum(rounded.exponent - coarse, coarse - unit)
-  scaling_keeps_order(error, pow10(rounded.exponent - coarse), pow10(coarse - unit))
-  scaling_keeps_order(-pow10(rounded.exponent - coarse), error, pow10(coarse - unit))
 }
 
 // The first digit of a larger number is in the same place or a higher one.
@@ -78,9 +67,8 @@ proof fn rounding_keeps_order(near: Number, far: Number, inner: Number, outer: N
   require near.size_in(unit) <= far.size_in(unit)
   claim inner.size_in(unit) <= outer.size_in(unit) and inner.digits.size <= outer.digits.size
 
-  rounding_in(near, inner, unit)
-  rounding_in(far, outer, unit)
-  scaling_keeps_order(value_of(inner.digits), value_of(outer.digits), pow10(inner.exponent - unit))
+  rounding_in(near, inner, unit)  // `near` moves out by at most half a step.
+  rounding_in(far, outer, unit)   // `far` moves in by less than half, so they can't cross.
   if inner.digits.size > 0 { first_places_keep_order(inner, outer, unit) }
 }
 
