@@ -18,7 +18,11 @@ pub type Number {
 pub fn Number.of(value: Unbounded) -> Number {
   text = "{value}"
   written = decimal.split(text) else panic("a decimal prints as a number")
-  (digits, exponent) = written.significant()
+  (digits, _) = written.significant()
+
+  // The exponent isn't taken from the text, since `split` clamps a vast one.
+  (before_point, after_point) = value.size()
+  exponent = if after_point > 0 { -after_point } else { before_point - digits.size }
   Number.new(value.is_negative, digits, exponent)
 }
 

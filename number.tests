@@ -42,3 +42,8 @@ test "numbers are ordered as std orders them" (a: i16, a_power: i8, b: i16, b_po
   (left, right) = ("{a}e{a_power % 3}", "{b}e{b_power % 3}")
   expect number_of(left).is_less_than(number_of(right)) == (exact(left).compare(exact(right)) < 0)
 }
+
+test "an exponent at the end of std's range is kept exactly" {
+  expect spelled(number_of("10e{1 << 56}")) == "1e{(1 << 56) + 1}"
+  expect spelled(number_of("1.5e-{1 << 56}")) == "15e-{(1 << 56) + 1}"
+}
