@@ -125,3 +125,16 @@ test "scientific notation wins for spread values, and loses for close ones" {
   expect shown("0.001 0.002 1e9 2e9", 4, [:plain, :scientific]) == "|1e-3|2e-3|1e9 |2e9 |"
   expect shown("1001e6 1002e6", 4, [:scientific, :plain]) == "|1001|1002|in millions"
 }
+
+test "a long, dense column keeps every difference, and sets its one outlier apart" {
+  var values = List.filled_by(50_000, index => exact("{index}e-4"))
+  values.push(exact("1e9"))
+  fitted = fit(values, 7, Notation.all)
+  expect Set.of(fitted.cells.map(cell => cell.text)).size == values.size
+  expect fitted.outliers == [Outlier { index: 50_000, value: exact("1e9") }]
+}
+
+test "a problem says what's wrong" {
+  expect "{Problem.no_notations}" == "no notation is permitted"
+  expect "{Problem.too_narrow(2)}" == "no permitted notation can show these values in a width of 2"
+}
