@@ -146,6 +146,8 @@ fn Format.outlier_mark(self, value: Number) -> Text {
 }
 
 fn Format.written(self, rounded: Number) -> Text {
+  claim result.starts_with(@numeral(rounded))
+
   @numeral(rounded) + @suffix_of(rounded).pad_end(@suffix_width)
 }
 
@@ -167,6 +169,7 @@ fn Format.numeral(self, rounded: Number) -> Text {
   claim result.size == @numeral_size(rounded)
   claim value_of(digits_in(result)) == value_of(rounded.digits)
   claim (result[0] == '-') == rounded.is_negative
+  claim @decimals > 0 or not result.bytes.has('.')
   claim @decimals == 0 or result[result.size - @decimals - 1] == '.'
 
   digits = "0".repeat(@decimals + 1 - rounded.digits.size) + rounded.digits
@@ -195,6 +198,7 @@ fn with_commas(digits: Str) -> Text {
   claim digits.size == 0
     or result.size == digits.size + (digits.size - 1) / 3 and result[0] == digits[0]
   claim digits_in(result) == digits_in(digits)
+  claim every byte in result.bytes { byte == ',' or digits.bytes.has(byte) }
 
   var text = ""
   for at, digit in digits.bytes {
