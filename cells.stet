@@ -147,6 +147,9 @@ fn Format.outlier_mark(self, value: Number) -> Text {
 
 fn Format.written(self, rounded: Number) -> Text {
   claim result.starts_with(@numeral(rounded))
+  claim if @suffix_of(rounded).char_count() <= @suffix_width {
+    result.char_count() <= @numeral_size(rounded) + @suffix_width
+  }
 
   @numeral(rounded) + @suffix_of(rounded).pad_end(@suffix_width)
 }

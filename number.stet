@@ -59,7 +59,8 @@ pub fn Number.is_nearer_zero_than(self, other: Number) -> Bool {
   (@magnitude(), @digits[..]) < (other.magnitude(), other.digits[..])
 }
 
-// Rounds to the nearest multiple of 10^`place`, with ties going away from zero.
+// Rounds to the nearest multiple of 10^`place`, with ties going away from zero. This writes out
+// every digit down to that place, so check first that the magnitude isn't far above it.
 pub fn Number.round(self, place: Int) -> Number {
   claim result.exponent == place and rounds_to(self, result)
   claim if @digits.size > 0 and place <= @exponent + @digits.size {
