@@ -53,7 +53,7 @@ A value can only be set apart if it's more than ten times the median size of the
 ## How the format is chosen
 Each line only breaks a tie in the ones above it.
 
-1. The most values that can all be told apart. A difference doesn't count if one more decimal would hide it, so 1.4999999 and 1.5000001 aren't shown as 1 and 2 where 1.500 fits.
+1. The most values that can all be told apart. A difference doesn't count if one more decimal would hide it, so 1.4999999 and 1.5000001 aren't shown as 1 and 2 where 1.500 fits. Two cells of `~0` are alike, whatever their signs. Between equal counts, `>-0.01` beside `<0.01` beats `~0` beside it.
 2. The fewest outliers, and then the fewest values that are too small.
 3. The fewest values rounded to less than three significant digits.
 4. The notation that comes first in your list.

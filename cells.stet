@@ -134,9 +134,20 @@ internal fn Format.note(self) -> Text? {
 
 // A true bound, such as <0.01 or >-0.01, or else as much of ~0 as there's room for.
 fn Format.too_small_mark(self, value: Number) -> Text {
-  least = Number.power_of_ten(@last_place(value), value.is_negative)
-  bound = (if value.is_negative { ">" } else { "<" }) + @written(least)
-  if bound.char_count() <= @width { bound } else if @width >= 2 { "~0" } else { "~" }
+  if not @has_room_for_bound(value.is_negative) {
+    return if @width >= 2 { "~0" } else { "~" }
+  }
+
+  (if value.is_negative { ">" } else { "<" }) + @written(@least(value.is_negative))
+}
+
+internal fn Format.has_room_for_bound(self, is_negative: Bool) -> Bool {
+  1 + @numeral_size(@least(is_negative)) + @suffix_width <= @width
+}
+
+// The number nearest to zero, on one side of it, that a shared scale can show.
+fn Format.least(self, is_negative: Bool) -> Number {
+  Number.power_of_ten(@scale - @decimals, is_negative)
 }
 
 // This has no digits, since a bound that fits, such as >999, would look smaller than a cell of

@@ -2,12 +2,13 @@
 
 import ./cells { Format, Notation, Width, max_prefix_scale }
 import ./number { Number }
-import ./score { Score }
+import ./score { Score, count_signless_marks }
 import ./survey { Survey }
 
 // The format with the least cost wins. Each field only breaks a tie in the ones above it.
 type Cost {
   not_told_apart: Int,
+  not_clearly_apart: Int,
   outliers: Int,
   too_small: Int,
   rough: Int,
@@ -42,6 +43,7 @@ fn Cost.of(format: Format, column: Survey, preference: Int) -> Cost {
   score = Score.of(format, column.ascending)
   Cost {
     not_told_apart: column.ascending.size - score.told_apart,
+    not_clearly_apart: column.ascending.size - score.clearly_apart,
     outliers: score.outliers,
     too_small: score.too_small,
     rough: score.rough,
@@ -96,24 +98,25 @@ fn scales(column: Survey, notation: Notation, width: Width) -> List<Int> {
 }
 
 // The precisions that could win in one notation and scale. More decimals never cost more, unless
-// they crowd out a value, so this keeps only the finest for each number of outliers.
+// they crowd out a value or the sign of a mark, so this keeps only the finest for each such loss.
 fn precisions(column: Survey, base: Format) -> List<Format> {
   claim every format in result {
     format.width == base.width and format.notation == base.notation
   }
 
-  var found = List<Format>(), fewest_outliers = column.ascending.size + 1
+  var found = List<Format>(), least_loss = (column.ascending.size + 1, 0)
   exact = base.scale - (column.finest_place else base.scale)
   for decimals in reverse 0..=exact.clamp(0, base.width) {
     format = base.with_decimals(decimals)
     if not can_show(format, column) { continue }
-    outliers = count_outliers(format, column.ascending)
-    if outliers < fewest_outliers {
+    loss =
+      (count_outliers(format, column.ascending), count_signless_marks(format, column.ascending))
+    if loss < least_loss {
       found.push(without_idle_decimals(format, column.ascending))
-      fewest_outliers = outliers
+      least_loss = loss
     }
 
-    if outliers == 0 { break }
+    if loss == (0, 0) { break }
   }
 
   found

@@ -47,6 +47,13 @@ test "a tiny value is told apart from zero, and adds no decimals to the others" 
   expect shown("0 1e-9 -1e-9 2.5 7 8", 5, [:plain]) == "|  0.0| <0.1|>-0.1|  2.5|  7.0|  8.0|"
 }
 
+test "decimals make way for the signs of tiny values, unless they tell as many values apart" {
+  expect shown("1234567 2500000 3500000 3 -2", 7, [:grouped])
+    == "|1,234.6|2,500.0|3,500.0|   <0.1|  >-0.1|in thousands"
+  expect shown("11.1 11.2 11.3 1e-9 -1e-9", 4, [:plain]) == "|11.1|11.2|11.3|<0.1|  ~0|"
+  expect shown("1.1 1.2 1.3 1e-9 -1e-9", 3, [:plain]) == "|1.1|1.2|1.3| ~0| ~0|"
+}
+
 test "a column may be empty, or all zeros" {
   expect column("", 7, [each(Notation.all)]).cells.is_empty()
   expect shown("0 -0.00", 1, [:grouped]) == "|0|0|"

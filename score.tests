@@ -9,17 +9,33 @@ test "each mark is told apart from zero and from the other marks" {
   expect score("-2e9 -1e9 -2e-9 -1e-9 0 1e-9 2e-9 1e9 2e9").told_apart == 5
 }
 
+test "marks with no room for a sign count once, even with a zero between them" {
+  values = "-1e-9 0 1e-9".words().map(number_of)
+  counts = [5, 4, 3].map(width => {
+    found = Score.of(Format.new(:plain, scale: 0, decimals: 1, width), values)
+    (found.told_apart, found.clearly_apart)
+  })
+
+  expect counts == [(3, 3), (3, 2), (2, 2)]
+}
+
 test "close values count once for each step that they cover" {
   expect score("1.049 1.051").told_apart == 1
   expect score("1.0 1.049 1.051 1.1 1.149 1.151").told_apart == 3
 }
 
 test "each kind of loss is counted" {
-  expect score("0.012 1.5 2.34 56.78 123456")
-    == Score { told_apart: 5, outliers: 1, too_small: 1, rough: 1, digits_lost: 10 }
+  expect score("0.012 1.5 2.34 56.78 123456") == Score {
+    told_apart: 5,
+    clearly_apart: 5,
+    outliers: 1,
+    too_small: 1,
+    rough: 1,
+    digits_lost: 10,
+  }
 }
 
 test "zero loses nothing at any scale" {
   millions = Format.new(:plain, scale: 6, decimals: 0, width: 5)
-  expect Score.of(millions, [number_of("0")]) == Score { told_apart: 1 }
+  expect Score.of(millions, [number_of("0")]) == Score { told_apart: 1, clearly_apart: 1 }
 }

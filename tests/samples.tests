@@ -7,6 +7,9 @@ import random
 
 const places = 22
 
+// The SI prefixes, from 10^-30 to 10^30.
+pub const prefix_letters = "qryzafpnµm kMGTPEZYRQ"
+
 pub data Sample { values: List<i128>, width: Int, notations: List<Notation> }
 
 // 10^`power`, as a sample would hold it.
