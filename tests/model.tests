@@ -2,31 +2,40 @@
 // It shows that the package's search never skips a format that would have won.
 
 import narrow { Cell, Kind, Notation }
-import ./samples { Sample, prefix_letters, ten_to }
+import ./samples { Sample, max_digits, prefix_letters, ten_to }
 
-data Choice { notation: Notation, scale: Int, decimals: Int }
+// A format for values that are counts of 10^`unit`.
+data Choice { notation: Notation, scale: Int, decimals: Int, unit: Int }
 
-fn nearest(value: i128, place: Int) -> i128 {
-  step = ten_to(place)
-  value.sign() * ((value.abs() + step / 2) / step) * step
-}
-
-fn first_place(value: i128) -> Int {
-  if value == 0 { 0 } else { "{value.abs()}".size - 23 }
+fn Choice.first_place(self, value: i128) -> Int {
+  if value == 0 { 0 } else { "{value.abs()}".size - 1 + @unit }
 }
 
 fn significant_digits(value: i128) -> Int { "{value.abs()}".trim_chars("0").size }
 
 // The power of ten that the digit before the point stands for.
 fn Choice.power(self, value: i128) -> Int {
-  if @notation is :scientific { first_place(value) } else { @scale }
+  if @notation is :scientific { @first_place(value) } else { @scale }
 }
 
-fn Choice.rounded(self, value: i128) -> i128 { nearest(value, @power(value) - @decimals) }
+fn Choice.rounded(self, value: i128) -> i128 {
+  dropped = @power(value) - @decimals - @unit
+  if dropped <= 0 { return value }
+  if dropped > max_digits { return 0 }
+  step = ten_to(dropped)
+  value.sign() * ((value.abs() + step / 2) / step) * step
+}
 
-// The sign, digits, commas and point of a rounded value.
-fn Choice.numeral(self, rounded: i128) -> Text {
-  digits = "{rounded.abs() / ten_to(@power(rounded) - @decimals)}".pad_start(@decimals + 1, '0')
+// A rounded value's digits, down to the last that's shown.
+fn Choice.digits(self, rounded: i128) -> Text {
+  if rounded == 0 { return "0" }
+  dropped = @power(rounded) - @decimals - @unit
+  if dropped < 0 { return "{rounded.abs()}" + "0".repeat(-dropped) }
+  "{rounded.abs() / ten_to(dropped)}"
+}
+
+fn Choice.numeral(self, is_negative: Bool, unpadded: Str) -> Text {
+  digits = unpadded.pad_start(@decimals + 1, '0')
   var point = digits.size - @decimals, text: Text = digits
   if @decimals > 0 { text.insert(point, ".") }
   while @notation is :grouped and point > 3 {
@@ -34,7 +43,7 @@ fn Choice.numeral(self, rounded: i128) -> Text {
     text.insert(point, ",")
   }
 
-  if rounded < 0 { "-{text}" } else { text }
+  if is_negative { "-{text}" } else { text }
 }
 
 fn Choice.suffix(self, rounded: i128) -> Text {
@@ -51,13 +60,13 @@ fn Choice.cells(self, sample: Sample) -> List<Cell> {
     rounded = @rounded(value)
     suffix = @suffix(rounded).pad_end(room)
     if value != 0 and rounded == 0 {
-      least = @numeral(value.sign() * ten_to(@scale - @decimals)) + suffix
+      least = @numeral(value < 0, "1") + suffix
       bound = if value < 0 { ">{least}" } else { "<{least}" }
       return first_that_fits([bound, "~0", "~"], :too_small, sample.width) else panic("~ fits")
     }
 
     marks = if value < 0 { "<<<" } else { ">>>" }
-    first_that_fits([@numeral(rounded) + suffix], :number, sample.width)
+    first_that_fits([@numeral(value < 0, @digits(rounded)) + suffix], :number, sample.width)
       else Cell { text: marks.first_bytes(sample.width).pad_start(sample.width), kind: :outlier }
   })
 }
@@ -72,9 +81,8 @@ fn ordinary_values(values: [i128]) -> List<i128> {
   values.filter(value => value == 0 or value.abs() <= 10 * sizes[sizes.size / 2])
 }
 
-fn Choice.is_allowed(self, values: [i128], cells: [Cell]) -> Bool {
+fn Choice.is_allowed(self, values: [i128], ordinary: [i128], cells: [Cell]) -> Bool {
   if @notation is :scientific { return cells.all(cell => cell.kind is :number) }
-  ordinary = ordinary_values(values)
   largest = ordinary.map(value => value.abs()).max()
   for row, value in values {
     if ordinary.has(value) and cells[row].kind is :outlier { return false }
@@ -90,41 +98,65 @@ fn blurred(cells: [Cell]) -> List<Cell> {
   cells.map(cell => if cell.kind is :too_small { signless } else { cell })
 }
 
-// Builds every set of rows that can all be told apart, and returns the size of the largest.
+// The most rows that differ from each other both in their text and with one more decimal. Each row
+// joins a text to such a closer look, so that's the largest matching of the one to the other.
 fn Choice.told_apart(self, values: [i128], cells: [Cell]) -> Int {
   finer = Choice { ..self, decimals: @decimals + 1 }
-  closer_look = values.map(value => (value.sign(), finer.rounded(value)))
-  var sets: List<List<Int>> = [[]]
-  for a in 0..values.size {
-    joinable = sets.filter(rows => rows.all(b => {
-      is_set_apart = cells[a].kind is :outlier or cells[b].kind is :outlier
-      cells[a].text != cells[b].text and (is_set_apart or closer_look[a] != closer_look[b])
-    }))
-
-    sets += joinable.map(rows => rows + [a])
+  var looks = Map<Text, List<Text>>()
+  for row, value in values {
+    cell = cells[row]
+    look = if cell.kind is :outlier { cell.text } else { "{value.sign()} {finer.rounded(value)}" }
+    looks.get_or_insert(cell.text, []).push(look)
   }
 
-  sets.map(rows => rows.size).max() else panic("the empty set is there")
+  var matched = Map<Text, Text>()
+  for text, _ in looks {
+    var tried = Set<Text>()
+    _ = find_match(text, looks, edit matched, edit tried)
+  }
+
+  matched.size
+}
+
+// Gives a text one of its looks, if that's free or the text that has it can take another.
+fn find_match(
+  text: Str,
+  looks: Map<Text, List<Text>>,
+  edit matched: Map<Text, Text>,
+  edit tried: Set<Text>,
+) -> Bool {
+  for look in looks[text] {
+    if tried.has(look) { continue }
+    tried.add(look)
+    if matched.get(look) is some(rival) and not find_match(rival, looks, edit matched, edit tried) {
+      continue
+    }
+
+    matched[look] = text
+    return true
+  }
+
+  false
 }
 
 // The criteria in README.md, in order. Less is better.
-fn Choice.cost(self, sample: Sample, preference: Int) -> List<Int>? {
+fn Choice.cost(self, sample: Sample, ordinary: [i128], preference: Int) -> List<Int>? {
   cells = @cells(sample)
-  if not @is_allowed(sample.values, cells) { return none }
+  if not @is_allowed(sample.values, ordinary, cells) { return none }
 
   var rough = 0, lost = 0
   for row, value in sample.values {
     var kept = 0
     if value != 0 and cells[row].kind is :number {
       last_place = @power(@rounded(value)) - @decimals
-      kept = min(first_place(value) - last_place + 1, significant_digits(value))
+      kept = min(@first_place(value) - last_place + 1, significant_digits(value))
       if kept < min(3, significant_digits(value)) { rough += 1 }
     }
 
     lost += significant_digits(value) - kept
   }
 
-  largest = ordinary_values(sample.values).map(value => value.abs()).max() else 0
+  largest = ordinary.map(value => value.abs()).max() else 0
   [
     -@told_apart(sample.values, cells),
     -@told_apart(sample.values, blurred(cells)),
@@ -134,20 +166,32 @@ fn Choice.cost(self, sample: Sample, preference: Int) -> List<Int>? {
     preference,
     Int(@scale != 0 and @notation is :plain | :grouped),
     lost,
-    (@scale - first_place(largest).floor_div(3) * 3).abs(),
+    (@scale - @first_place(largest).floor_div(3) * 3).abs(),
     @decimals,
     @scale,
   ]
 }
 
+// Further from the values than this, a scale would make them all overflow or all round to zero.
+fn scales(sample: Sample, notation: Notation) -> List<Int> {
+  var found: List<Int> = [0]
+  if notation is :scientific { return found }
+  if notation is :prefix { return List.filled_by(21, at => 3 * at - 30) }
+  for scale in sample.unit - sample.width..=sample.unit + max_digits + sample.width {
+    if scale % 3 == 0 { found.push_unique(scale) }
+  }
+
+  found
+}
+
 fn best_choice(sample: Sample) -> Choice? {
+  ordinary = ordinary_values(sample.values)
   var ranked = List<(List<Int>, Choice)>()
   for preference, notation in sample.notations {
-    for scale in -12..=15 by 3 {
-      if notation is :scientific and scale != 0 { continue }
+    for scale in scales(sample, notation) {
       for decimals in 0..sample.width {
-        choice = Choice { notation, scale, decimals }
-        if choice.cost(sample, preference) is some(cost) { ranked.push((cost, choice)) }
+        choice = Choice { notation, scale, decimals, unit: sample.unit }
+        if choice.cost(sample, ordinary, preference) is some(cost) { ranked.push((cost, choice)) }
       }
     }
   }
@@ -161,6 +205,7 @@ fn check_choice(sample: Sample) {
     notation: column.format.notation,
     scale: column.format.scale,
     decimals: column.format.decimals,
+    unit: sample.unit,
   })
 
   expect chosen == best
@@ -170,3 +215,7 @@ fn check_choice(sample: Sample) {
 test "3,000 fixed columns get the best format" { check_choice(Sample.new(u64(each(0..3000)))) }
 
 test "every column gets the best format" (seed: u64) { check_choice(Sample.new(seed)) }
+
+test "300 fixed large columns get the best format" { check_choice(Sample.large(u64(each(0..300)))) }
+
+test "every large column gets the best format" (seed: u64) { check_choice(Sample.large(seed)) }

@@ -2,10 +2,20 @@
 // never mislead.
 
 import narrow { Column }
-import ./samples { Sample, ten_to }
+import ./samples { Sample, max_digits, prefix_letters, ten_to }
 
-// What a cell's text says: an amount, and how much its last digit is worth.
-data Figure { amount: i128, step: i128, power: Int, decimals: Int }
+// What a cell's text says: `count` steps of 10^(`power` - `decimals`).
+data Figure { count: i128, power: Int, decimals: Int }
+
+fn Figure.place(self) -> Int { @power - @decimals }
+
+// In a sample's units. No value has a digit that's finer than those, so no cell may have one.
+fn Figure.amount(self, unit: Int) -> i128 {
+  if @count == 0 { return 0 }
+  if @place() >= unit { return @count * ten_to(@place() - unit) }
+  expect @count % ten_to(unit - @place()) == 0
+  @count / ten_to(unit - @place())
+}
 
 fn power_in_note(note: Str) -> Int {
   for at, name in ["thousand", "million", "billion", "trillion"] {
@@ -18,21 +28,23 @@ fn power_in_note(note: Str) -> Int {
 
 fn figure(column: Column, row: Int) -> Figure {
   var text: Text = column.cells[row].text.trim().trim_prefix("<").trim_prefix(">")
-  for at, prefix in ["p", "n", "µ", "m", "_", "k", "M", "G", "T", "P"] {
-    text = text.replace(prefix, "e{3 * at - 12}")
-  }
+  for at, prefix in prefix_letters.char_list() { text = text.replace("{prefix}", "e{3 * at - 30}") }
 
   (numeral, exponent) = text.cut('e')
   power = ((exponent else "0").to_int() else panic("the exponent is a number"))
     + (column.note.map(note => power_in_note(note)) else 0)
   decimals = (numeral.cut('.').1 else "").size
-  step = ten_to(power - decimals)
-  count = numeral.replace(",", "").replace(".", "").to_int() else panic("the cell has a number")
-  Figure { amount: count * step, step, power, decimals }
+  var count: i128 = 0
+  for byte in numeral.trim_prefix("-").replace(",", "").replace(".", "").bytes {
+    count = 10 * count + (byte.to_digit(10) else panic("the cell has a number"))
+  }
+
+  if numeral.starts_with("-") { count = -count }
+  Figure { count, power, decimals }
 }
 
 // Where a reader would put a cell on the number line. Marks for tiny values go just beside zero.
-fn position(column: Column, row: Int) -> i128 {
+fn position(column: Column, row: Int, unit: Int) -> i128 {
   text = column.cells[row].text.trim()
   if text.bytes.all(byte => byte == '>') { return i128.max_value() }
   if text.bytes.all(byte => byte == '<') { return i128.min_value() }
@@ -40,32 +52,42 @@ fn position(column: Column, row: Int) -> i128 {
     '~' => 0
     '<' => 1
     '>' => -1
-    else => figure(column, row).amount
+    else => 2 * figure(column, row).amount(unit)
   }
 }
 
 // How many characters come before the point, or before where it would be.
 fn point_position(text: Str) -> Int { text.skip(0, ascii_set(" -,0123456789<>")) }
 
-fn check_cell(column: Column, row: Int, value: i128) {
-  cell = column.cells[row]
+// Whether a size is less than half of 10^`power`, or with `or_equal`, no more than that.
+fn is_under_half(size: i128, power: Int, or_equal: Bool) -> Bool {
+  power > max_digits or 2 * size < ten_to(max(power, 0)) + Int(or_equal)
+}
+
+fn check_cell(column: Column, row: Int, sample: Sample) {
+  (cell, value, unit) = (column.cells[row], sample.values[row], sample.unit)
   match cell.kind {
     :number => {
       shown = figure(column, row)
-      expect 2 * (shown.amount - value).abs() <= shown.step
-      expect shown.amount.sign() == value.sign()
+      expect is_under_half((shown.amount(unit) - value).abs(), shown.place() - unit, or_equal: true)
+      expect shown.count.sign() == value.sign()
       expect cell.text.trim().starts_with("-") == (value < 0)
     }
     :too_small => {
-      step = ten_to(column.format.scale - column.format.decimals)
-      expect 0 < 2 * value.abs() < step
+      place = column.format.scale - column.format.decimals
+      expect value != 0 and is_under_half(value.abs(), place - unit, or_equal: false)
       if not cell.text.contains("~") {
-        expect figure(column, row).amount == value.sign() * step
-        expect position(column, row) == value.sign()
+        expect figure(column, row).count == value.sign() and figure(column, row).place() == place
+        expect position(column, row, unit) == value.sign()
       }
     }
-    :outlier => expect position(column, row)
-      == if value < 0 { i128.min_value() } else { i128.max_value() }
+    :outlier => {
+      expect position(column, row, unit)
+        == if value < 0 { i128.min_value() } else { i128.max_value() }
+
+      others = sample.values.filter(other => other != 0)
+      expect 2 * others.count(other => 10 * other.abs() < value.abs()) > others.size
+    }
   }
 }
 
@@ -75,36 +97,53 @@ fn check_rules(sample: Sample) {
   expect sample.notations.has(column.format.notation)
   expect column.outliers.is_empty() or 2 * column.outliers.size < sample.values.size
 
+  positions = List.filled_by(column.cells.size, row => position(column, row, sample.unit))
+  first_number = column.cells.find_where(cell => cell.kind is :number)
   for row, value in sample.values {
     cell = column.cells[row]
     expect cell.text.char_count() == sample.width
     expect column.outliers.count(outlier => outlier.index == row) == Int(cell.kind is :outlier)
-    check_cell(column, row, value)
+    check_cell(column, row, sample)
 
-    for other_row, other in column.cells {
-      if value < sample.values[other_row] {
-        expect position(column, row) <= position(column, other_row)
-      }
+    for other_row, other in sample.values {
+      if value < other { expect positions[row] <= positions[other_row] }
+    }
 
-      if cell.kind is not :number or other.kind is not :number { continue }
-      (mine, theirs) = (figure(column, row), figure(column, other_row))
-      expect point_position(cell.text) == point_position(other.text)
+    if cell.kind is :number and first_number is some(first) {
+      (mine, theirs) = (figure(column, row), figure(column, first))
+      expect point_position(cell.text) == point_position(column.cells[first].text)
       expect mine.decimals == theirs.decimals
       expect mine.power == theirs.power or column.format.notation is :scientific
     }
   }
 }
 
+fn either_size(seed: u64) -> Sample { each(Sample.new(seed), Sample.large(seed)) }
+
 test "5,000 fixed columns never mislead" { check_rules(Sample.new(u64(each(0..5000)))) }
 
-test "no column misleads" (seed: u64) { check_rules(Sample.new(seed)) }
+test "1,000 fixed large columns never mislead" { check_rules(Sample.large(u64(each(0..1000)))) }
+
+test "no column misleads" (seed: u64) { check_rules(either_size(seed)) }
 
 test "four characters are always enough for plain or grouped digits" (seed: u64) {
-  sample = Sample { ..Sample.new(seed), width: 4, notations: [each(:plain, :grouped)] }
+  sample = Sample { ..either_size(seed), width: 4, notations: [each(:plain, :grouped)] }
   expect sample.fit() is not none
 }
 
 test "the order of the rows doesn't change the format" (seed: u64) {
-  sample = Sample.new(seed)
+  sample = either_size(seed)
   expect Sample { ..sample, values: sample.values.reversed() }.fit()?.format == sample.fit()?.format
+}
+
+test "the large columns reach every prefix, and long ones have every kind of mark" {
+  columns = List.filled_by(1000, seed => Sample.large(u64(seed))).filter_map(sample => sample.fit())
+  with_prefixes = columns.filter(column => column.format.notation is :prefix)
+  expect Set.of(with_prefixes.map(column => column.format.scale)).size == 21
+  expect columns.any(column => column.format.decimals > 15)
+
+  cells = columns.filter(column => column.cells.size > 30).flat_map(column => column.cells)
+  for mark in [">>>", "<<<", "<0.", ">-0.", "~0"] {
+    expect cells.any(cell => cell.text.contains(mark))
+  }
 }

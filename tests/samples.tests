@@ -1,41 +1,41 @@
-// Random columns for the tests in this folder. Each value is a count of 10^-22, so that the tests
-// can work in plain integers, and share no arithmetic with the package.
+// Random columns for the tests in this folder. Each value is a count of a power of ten, so that
+// the tests can work in plain integers, and share no arithmetic with the package.
 
 import decimal { Unbounded }
 import narrow { Column, Notation }
 import random
 
-const places = 22
-
 // The SI prefixes, from 10^-30 to 10^30.
 pub const prefix_letters = "qryzafpnµm kMGTPEZYRQ"
 
-pub data Sample { values: List<i128>, width: Int, notations: List<Notation> }
+// The values are counts of 10^`unit`, and have at most `max_digits` digits.
+pub data Sample { values: List<i128>, unit: Int, width: Int, notations: List<Notation> }
 
-// 10^`power`, as a sample would hold it.
+pub const max_digits = 36
+
 pub fn ten_to(power: Int) -> i128 {
-  require power >= -places
+  require power >= 0
 
   var amount: i128 = 1
-  for _ in -places..power { amount *= 10 }
+  for _ in 0..power { amount *= 10 }
   amount
 }
 
 // The values cluster around a number that's often on the edge of a carry or a tie, with some
-// strays.
+// strays. There are up to 8 of them, in a width of up to 9.
 pub fn Sample.new(seed: u64) -> Sample {
   var rng = random.new(seed)
   centers = [0, 95, 1_000, 9_995, 14_999, 50_000, 99_995, rng.below(100_000)]
   center = centers[rng.below(centers.size)]
-  power = rng.below(15) - 7
+  power = rng.below(15)
   negatives_in_three = rng.below(4)
 
   var values = List<i128>()
   for _ in 0..rng.below(9) {
     size = match rng.below(8) {
       0 => i128(0)
-      1 => rng.below(100_000) * ten_to(rng.below(15) - 7)
-      2 => center * ten_to(rng.below(15) - 7)
+      1 => rng.below(100_000) * ten_to(rng.below(15))
+      2 => center * ten_to(rng.below(15))
       3 => rng.below(100_000) * ten_to(power)
       else => (center + rng.below(12) - 5) * ten_to(power)
     }
@@ -43,13 +43,47 @@ pub fn Sample.new(seed: u64) -> Sample {
     values.push(if rng.below(3) < negatives_in_three { -size } else { size })
   }
 
+  notations = some_notations(edit rng, at_most: 3)
+  Sample { values, unit: -7, width: 1 + rng.below(9), notations }
+}
+
+// Up to 60 values of up to 19 digits, in a width of up to 24. They're often near the first or last
+// prefix, or where an exponent gets longer, and some have a share of tiny or vast values.
+pub fn Sample.large(seed: u64) -> Sample {
+  var rng = random.new(seed)
+  digits = 1 + rng.below(18)
+  centers = [ten_to(digits) - 5, 5 * ten_to(digits - 1), i128(rng.below(10.pow(digits)))]
+  center = centers[rng.below(centers.size)]
+  spread = 10.pow(1 + rng.below(digits))
+  power = rng.below(max_digits - digits)
+  negatives_in_three = rng.below(4)
+  strays_in_eight = rng.below(5)
+
+  var values = List<i128>()
+  for _ in 0..1 + rng.below(if rng.below(2) == 0 { 6 } else { 60 }) {
+    size = if rng.below(8) < strays_in_eight {
+      rng.below(10.pow(rng.below(digits + 1))) * ten_to(rng.below(max_digits - digits))
+    } else {
+      (center + rng.below(spread) - spread / 2) * ten_to(power)
+    }
+
+    values.push(if rng.below(3) < negatives_in_three { -size } else { size })
+  }
+
+  edges = [-1000, -100, -33, -30, -10, 0, 10, 30, 33, 100, 1000, rng.below(81) - 40]
+  magnitude = edges[rng.below(edges.size)] + rng.below(9) - 4
+  notations = some_notations(edit rng, at_most: 5)
+  Sample { values, unit: magnitude - digits - power, width: 1 + rng.below(24), notations }
+}
+
+fn some_notations(edit rng: random.Rng, at_most: Int) -> List<Notation> {
   var notations: List<Notation> = Notation.all
   rng.shuffle(edit notations)
-  notations.truncate(1 + rng.below(3))
-  Sample { values, width: 1 + rng.below(9), notations }
+  notations.truncate(1 + rng.below(at_most))
+  notations
 }
 
 pub fn Sample.fit(self) -> Column? {
-  values = @values.map(value => Unbounded.read("{value}e-{places}") else panic("it's a number"))
+  values = @values.map(value => Unbounded.read("{value}e{@unit}") else panic("it's a number"))
   narrow.fit(values, @width, @notations) catch :too_narrow(_) { return none }
 }
