@@ -46,6 +46,10 @@ pub fn fit(values: [Unbounded], width: Int, notations: [Notation]) -> Column fai
 
   claim if succeeds { notations.has(result.format.notation) }
 
+  claim if succeeds {
+    every value in values { Number.of(value).stands_for(value) }
+  }
+
   // One format makes every cell, so what's proved of formats holds for the column.
   claim if succeeds {
     every index, cell in result.cells { cell == result.format.cell(Number.of(values[index])) }

@@ -16,6 +16,8 @@ pub type Number {
   claim not @is_negative or @digits.size > 0
 
 pub fn Number.of(value: Unbounded) -> Number {
+  claim result.stands_for(value) and result.is_trimmed()
+
   text = "{value}"
   written = decimal.split(text) else panic("a decimal prints as a number")
   (digits, _) = written.significant()
@@ -107,6 +109,21 @@ fn plus_one(digits: Str) -> Text {
 }
 
 // The claims are written in terms of these definitions, which never run.
+
+// Whether this is the caller's value, going by all that std lets us see of one: its sign, the
+// digits that it prints, and how many places it has on each side of the point.
+pub spec fn Number.stands_for(self, value: Unbounded) -> Bool {
+  (before_point, after_point) = value.size()
+  @is_negative == value.is_negative
+    and after_point == max(-@exponent, 0)
+    and (@exponent < 0 or before_point == @digits.size + @exponent)
+    and decimal.split("{value}") is some(printed)
+    and @digits == printed.digits().trim_chars("0")
+}
+
+pub spec fn Number.is_trimmed(self) -> Bool {
+  @digits.size == 0 or @digits[@digits.size - 1] != '0'
+}
 
 pub spec fn all_digits(text: [u8]) -> Bool {
   every byte in text { '0' <= byte <= '9' }

@@ -14,6 +14,13 @@ test "a value keeps its sign and all of its digits" {
   expect spelled(number_of("7".repeat(9000))) == "7".repeat(9000) + "e0"
 }
 
+test "a number spells the value that it came from" (whole: Int, fraction: u64, power: i16) {
+  value = exact("{whole}.{fraction}e{each(power, power % 40)}")
+  number = Number.of(value)
+  sign = if number.is_negative { "-" } else { "" }
+  expect exact("{sign}0{number.digits}e{number.exponent}") == value
+}
+
 test "a tie rounds away from zero, and anything less doesn't" {
   expect rounded("2.5", 0) == "3e0"
   expect rounded("-2.5", 0) == "-3e0"
