@@ -1,7 +1,12 @@
 // A format that a column's cells share, and how a value looks in it. What a cell says (a Reading)
 // is decided apart from how it's written, so formats can be compared without writing any text.
 
-import ./number { Number, all_digits, leading_zeros, reaches_place, rounds_to, value_of }
+import ./number { Number, leading_zeros, length_bounds, reaches_place, rounds_to, value_of }
+import ./reader {
+  Figure, count_in, counting_characters, decimals_in, digits_in, figure_in, is_numeric, is_suffix,
+  leading, splitting, point_column, point_in, numeral_in, suffix_start, power_of_note,
+  power_of_suffix,
+}
 
 pub type Notation =
   | plain       // 1234.5
@@ -27,6 +32,9 @@ pub type Format {
   suffix_width: Size,  // How much of the width is kept for a prefix or an exponent.
 }
   claim @notation is :scientific or suffix(@notation, @scale).char_count() == @suffix_width
+  claim allows_scale(@notation, @scale)
+  claim (@suffix_width == 0)
+    == (@notation is :plain | :grouped or @notation is :prefix and @scale == 0)
 
 Format is Equal
 
@@ -42,6 +50,8 @@ pub type Kind =
 pub data Cell { text: Text, kind: Kind }
 
 internal fn Format.new(notation: Notation, scale: Int, decimals: Size, width: Width) -> Format {
+  proved require allows_scale(notation, scale)
+
   Format { notation, scale, decimals, width, suffix_width: suffix(notation, scale).char_count() }
 }
 
@@ -101,6 +111,8 @@ internal fn Format.reading(self, value: Number) -> Reading {
 
 internal fn Format.cell(self, value: Number) -> Cell {
   claim result.text.char_count() == @width
+  claim if @reading(value) is :number(rounded) { spells(result.text, @note(), rounded) }
+  claim if result.kind is :number { @shows(result.text, @note(), value) }
   claim match @reading(value) {
     :number(rounded) => result == Cell { text: @written(rounded).pad_start(@width), kind: :number }
     :too_small => result.kind is :too_small
@@ -115,11 +127,19 @@ internal fn Format.cell(self, value: Number) -> Cell {
     :outlier => (@outlier_mark(value), Kind.outlier)
   }
 
+  proof leading(repeated_byte(' ', @width - text.char_count()), text, @note())
+  proof {
+    if @reading(value) is :number(rounded) { length_bounds(rounded.digits) }
+  }
+
   Cell { text: text.pad_start(@width), kind }
 }
 
 // What the heading has to say for the cells to be read correctly.
 internal fn Format.note(self) -> Text? {
+  claim power_of_note(result) == some(if @notation is :plain | :grouped { @scale } else { 0 })
+
+  proof int_reads_back(@scale, 0)
   if @scale == 0 or @suffix_width > 0 { return none }
   name = match @scale.abs() {
     3 => "thousand"
@@ -157,12 +177,22 @@ fn Format.outlier_mark(self, value: Number) -> Text {
 }
 
 fn Format.written(self, rounded: Number) -> Text {
+  proved require @notation is :scientific or rounded.exponent == @scale - @decimals
+  claim spells(result, @note(), rounded)
   claim result.starts_with(@numeral(rounded))
+  claim numeral_in(result) == @numeral(rounded) and suffix_start(result) == @numeral_size(rounded)
   claim if @suffix_of(rounded).char_count() <= @suffix_width {
-    result.char_count() <= @numeral_size(rounded) + @suffix_width
+    result.char_count() == @numeral_size(rounded) + @suffix_width
   }
 
-  @numeral(rounded) + @suffix_of(rounded).pad_end(@suffix_width)
+  (numeral, suffix_text) = (@numeral(rounded), @suffix_of(rounded))
+  proof splitting(
+    numeral,
+    suffix_text,
+    repeated_byte(' ', @suffix_width - suffix_text.char_count()),
+  )
+  proof counting_characters(numeral, suffix_text.pad_end(@suffix_width))
+  numeral + suffix_text.pad_end(@suffix_width)
 }
 
 fn Format.suffix_of(self, rounded: Number) -> Text {
@@ -171,6 +201,12 @@ fn Format.suffix_of(self, rounded: Number) -> Text {
 
 // What follows the digits, to say that they're in units of 10^`power`.
 fn suffix(notation: Notation, power: Int) -> Text {
+  claim is_suffix(result)
+  claim if notation is not :prefix or allows_scale(notation, power) {
+    power_of_suffix(result) == some(if notation is :plain | :grouped { 0 } else { power })
+  }
+
+  proof int_reads_back(power, 0)
   match notation {
     :plain | :grouped => ""
     :prefix => prefixes[(power + max_prefix_scale) / 3]
@@ -185,6 +221,9 @@ fn Format.numeral(self, rounded: Number) -> Text {
   claim (result[0] == '-') == rounded.is_negative
   claim @decimals > 0 or not result.bytes.has('.')
   claim @decimals == 0 or result[result.size - @decimals - 1] == '.'
+  claim is_numeric(result) and count_in(result) == rounded.count()
+  claim point_in(result) == result.size - @decimals - Int(@decimals > 0)
+  claim decimals_in(result) == @decimals
 
   digits = "0".repeat(@decimals + 1 - rounded.digits.size) + rounded.digits
   point = digits.size - @decimals
@@ -231,7 +270,27 @@ fn with_commas(digits: Str) -> Text {
 
 // The claims are written in terms of these definitions, which never run.
 
-spec fn digits_in(text: [u8]) -> [u8] { text.filter(byte => '0' <= byte <= '9') }
+pub spec fn allows_scale(notation: Notation, scale: Int) -> Bool {
+  scale % 3 == 0 and match notation {
+    :plain | :grouped | :exponent => true
+    :prefix => -30 <= scale <= 30
+    :scientific => scale == 0
+  }
+}
+
+// Whether a cell's text and the note give the value, rounded and lined up as this format says.
+internal spec fn Format.shows(self, text: [u8], note: Text?, value: Number) -> Bool {
+  figure_in(text, note) is some(figure)
+    and figure.is_nearest_to(value)
+    and (@notation is :scientific or figure.place == @scale - @decimals)
+    and decimals_in(numeral_in(text)) == @decimals
+    and point_column(text) == @width - @suffix_width - @decimals - Int(@decimals > 0)
+}
+
+// Whether a reader gets this number from a cell's text and the note, down to its last digit.
+pub spec fn spells(text: [u8], note: Text?, number: Number) -> Bool {
+  figure_in(text, note) == some(Figure { count: number.count(), place: number.exponent })
+}
 
 // Whether a value isn't zero, but is less than half of 10^`place` from it.
 spec fn is_under_half(value: Number, place: Int) -> Bool {

@@ -1,6 +1,6 @@
 // Finds the format that suits a column best.
 
-import ./cells { Format, Notation, Width, max_prefix_scale }
+import ./cells { Format, Notation, Width, allows_scale, max_prefix_scale }
 import ./number { Number }
 import ./score { Score, count_signless_marks }
 import ./survey { Survey }
@@ -83,11 +83,16 @@ fn finest_scientific(values: [Number], width: Width) -> List<Format> {
 // The scales that could win. A lower one overflows or only adds zeros at the end. A higher one
 // hides the ordinary values or only adds zeros at the start.
 fn scales(column: Survey, notation: Notation, width: Width) -> List<Int> {
+  claim every scale in result { notation is :scientific or allows_scale(notation, scale) }
+
   var found: List<Int> = [0]
   finest = column.finest_place else return found
   lowest = max(finest, column.ordinary_magnitude() - width)
   highest = min(column.magnitude() + 3, column.ordinary_magnitude() + width)
   for scale in natural_scale(lowest)..=highest by 3 {
+    invariant scale % 3 == 0
+    invariant every known in found { notation is :scientific or allows_scale(notation, known) }
+
     // Values beyond the last prefix can still use it, as 1000Q does.
     found.push_unique(
       if notation is :prefix { scale.clamp(-max_prefix_scale, max_prefix_scale) } else { scale }

@@ -50,10 +50,21 @@ pub fn fit(values: [Unbounded], width: Int, notations: [Notation]) -> Column fai
     every value in values { Number.of(value).stands_for(value) }
   }
 
+  // The digits, the prefix or exponent and the note together give the value, rounded.
+  claim if succeeds {
+    every index, cell in result.cells {
+      if cell.kind is :number {
+        result.format.shows(cell.text, result.note, Number.of(values[index]))
+      }
+    }
+  }
+
   // One format makes every cell, so what's proved of formats holds for the column.
   claim if succeeds {
     every index, cell in result.cells { cell == result.format.cell(Number.of(values[index])) }
   }
+
+  claim if succeeds { result.note == result.format.note() }
 
   // No value is hidden without being handed back.
   claim if succeeds {

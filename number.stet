@@ -140,6 +140,11 @@ pub spec fn adds_digit(digits: [u8], kept: Int) -> Bool {
   0 <= kept < digits.size and digits[kept] >= '5' and every at in 0..kept { digits[at] == '9' }
 }
 
+// How many times 10^`exponent` the number is.
+pub spec fn Number.count(self) -> Int {
+  if @is_negative { -value_of(@digits) } else { value_of(@digits) }
+}
+
 // The distance from zero in units of 10^`unit`, which mustn't be coarser than the last digit.
 pub spec fn Number.size_in(self, unit: Int) -> Int { value_of(@digits) * pow10(@exponent - unit) }
 
