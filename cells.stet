@@ -3,9 +3,9 @@
 
 import ./number { Number, leading_zeros, length_bounds, reaches_place, rounds_to, value_of }
 import ./reader {
-  Figure, count_in, counting_characters, decimals_in, digits_in, figure_in, is_numeric, is_suffix,
-  leading, splitting, point_column, point_in, numeral_in, suffix_start, power_of_note,
-  power_of_suffix,
+  Figure, has_digit, mark_in, padding_keeps_mark, count_in, counting_characters, decimals_in,
+  digits_in, figure_in, is_numeric, is_suffix, leading, splitting, point_column, point_in,
+  numeral_in, suffix_start, power_of_note, power_of_suffix,
 }
 
 pub type Notation =
@@ -112,7 +112,7 @@ internal fn Format.reading(self, value: Number) -> Reading {
 internal fn Format.cell(self, value: Number) -> Cell {
   claim result.text.char_count() == @width
   claim if @reading(value) is :number(rounded) { spells(result.text, @note(), rounded) }
-  claim if result.kind is :number { @shows(result.text, @note(), value) }
+  claim @is_true_of(result, @note(), value)
   claim match @reading(value) {
     :number(rounded) => result == Cell { text: @written(rounded).pad_start(@width), kind: :number }
     :too_small => result.kind is :too_small
@@ -132,6 +132,7 @@ internal fn Format.cell(self, value: Number) -> Cell {
     if @reading(value) is :number(rounded) { length_bounds(rounded.digits) }
   }
 
+  proof padding_keeps_mark(@width - text.char_count(), text)
   Cell { text: text.pad_start(@width), kind }
 }
 
@@ -154,6 +155,15 @@ internal fn Format.note(self) -> Text? {
 
 // A true bound, such as <0.01 or >-0.01, or else as much of ~0 as there's room for.
 fn Format.too_small_mark(self, value: Number) -> Text {
+  proved require @notation is not :scientific and is_under_half(value, @scale - @decimals)
+  claim @marks_too_small(result, @note(), value) and result.char_count() <= @width
+  claim (mark_in(result) is :about_zero) == not @has_room_for_bound(value.is_negative)
+
+  proof leading(
+    if value.is_negative { ">" } else { "<" },
+    @written(@least(value.is_negative)),
+    @note(),
+  )
   if not @has_room_for_bound(value.is_negative) {
     return if @width >= 2 { "~0" } else { "~" }
   }
@@ -173,12 +183,14 @@ fn Format.least(self, is_negative: Bool) -> Number {
 // This has no digits, since a bound that fits, such as >999, would look smaller than a cell of
 // 5000.
 fn Format.outlier_mark(self, value: Number) -> Text {
+  claim points_away(result, value)
+
   (if value.is_negative { "<" } else { ">" }).repeat(min(3, @width))
 }
 
 fn Format.written(self, rounded: Number) -> Text {
   proved require @notation is :scientific or rounded.exponent == @scale - @decimals
-  claim spells(result, @note(), rounded)
+  claim spells(result, @note(), rounded) and mark_in(result) is :unmarked
   claim result.starts_with(@numeral(rounded))
   claim numeral_in(result) == @numeral(rounded) and suffix_start(result) == @numeral_size(rounded)
   claim if @suffix_of(rounded).char_count() <= @suffix_width {
@@ -221,7 +233,7 @@ fn Format.numeral(self, rounded: Number) -> Text {
   claim (result[0] == '-') == rounded.is_negative
   claim @decimals > 0 or not result.bytes.has('.')
   claim @decimals == 0 or result[result.size - @decimals - 1] == '.'
-  claim is_numeric(result) and count_in(result) == rounded.count()
+  claim is_numeric(result) and has_digit(result) and count_in(result) == rounded.count()
   claim point_in(result) == result.size - @decimals - Int(@decimals > 0)
   claim decimals_in(result) == @decimals
 
@@ -278,13 +290,38 @@ pub spec fn allows_scale(notation: Notation, scale: Int) -> Bool {
   }
 }
 
+internal spec fn Format.is_true_of(self, cell: Cell, note: Text?, value: Number) -> Bool {
+  match cell.kind {
+    :number => @shows(cell.text, note, value)
+    :too_small => @marks_too_small(cell.text, note, value)
+    :outlier => points_away(cell.text, value)
+  }
+}
+
 // Whether a cell's text and the note give the value, rounded and lined up as this format says.
-internal spec fn Format.shows(self, text: [u8], note: Text?, value: Number) -> Bool {
-  figure_in(text, note) is some(figure)
+spec fn Format.shows(self, text: [u8], note: Text?, value: Number) -> Bool {
+  mark_in(text) is :unmarked
+    and figure_in(text, note) is some(figure)
     and figure.is_nearest_to(value)
     and (@notation is :scientific or figure.place == @scale - @decimals)
     and decimals_in(numeral_in(text)) == @decimals
     and point_column(text) == @width - @suffix_width - @decimals - Int(@decimals > 0)
+}
+
+// Whether a value would round to zero, and its cell says so: by ~0, or by a bound of one step
+// that's on the value's side of zero and points back to it.
+spec fn Format.marks_too_small(self, text: [u8], note: Text?, value: Number) -> Bool {
+  place = @scale - @decimals
+  is_under_half(value, place) and match mark_in(text) {
+    :about_zero => true
+    :under => not value.is_negative and figure_in(text, note) == some(Figure { count: 1, place })
+    :over => value.is_negative and figure_in(text, note) == some(Figure { count: -1, place })
+    else => false
+  }
+}
+
+spec fn points_away(text: [u8], value: Number) -> Bool {
+  if value.is_negative { mark_in(text) is :far_below } else { mark_in(text) is :far_above }
 }
 
 // Whether a reader gets this number from a cell's text and the note, down to its last digit.

@@ -50,12 +50,10 @@ pub fn fit(values: [Unbounded], width: Int, notations: [Notation]) -> Column fai
     every value in values { Number.of(value).stands_for(value) }
   }
 
-  // The digits, the prefix or exponent and the note together give the value, rounded.
+  // Every cell is true of its value, to someone who sees only its text and the note.
   claim if succeeds {
     every index, cell in result.cells {
-      if cell.kind is :number {
-        result.format.shows(cell.text, result.note, Number.of(values[index]))
-      }
+      result.format.is_true_of(cell, result.note, Number.of(values[index]))
     }
   }
 

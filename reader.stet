@@ -24,6 +24,31 @@ pub spec fn figure_in(text: [u8], note: Text?) -> Figure? {
   Figure { count: count_in(numeral), place: power - decimals_in(numeral) }
 }
 
+pub spec type Mark =
+  | unmarked    // 1.25
+  | under       // <0.01
+  | over        // >-0.01
+  | about_zero  // ~0
+  | far_below   // <<<
+  | far_above   // >>>
+  | garbled
+
+pub spec fn mark_in(text: [u8]) -> Mark {
+  match (text.has('<'), text.has('>'), text.has('~'), has_digit(text)) {
+    (false, false, false, true) => :unmarked
+    (true, false, false, true) => :under
+    (false, true, false, true) => :over
+    (false, false, true, _) => :about_zero
+    (true, false, false, false) => :far_below
+    (false, true, false, false) => :far_above
+    else => :garbled
+  }
+}
+
+pub spec fn has_digit(text: [u8]) -> Bool {
+  any byte in text { '0' <= byte <= '9' }
+}
+
 // A cell is some padding and perhaps < or >, then a numeral, and then a suffix from its first
 // letter.
 pub spec fn numeral_in(text: [u8]) -> [u8] {

@@ -29,6 +29,10 @@ pub proof fn leading(lead: [u8], text: [u8], note: Text?) {
   prove numeral_in(lead + text) == numeral_in(text)
 }
 
+pub proof fn padding_keeps_mark(count: Int, text: [u8]) {
+  claim mark_in(repeated_byte(' ', count) + text) == mark_in(text)
+}
+
 pub proof fn counting_characters(numeral: [u8], rest: [u8]) {
   require is_numeric(numeral)
   decreases numeral.size + rest.size
