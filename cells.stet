@@ -93,6 +93,9 @@ internal fn Format.reading(self, value: Number) -> Reading {
   claim (result is :too_small)
     == (@notation is not :scientific and is_under_half(value, @scale - @decimals))
 
+  claim @notation is :scientific or (result is :outlier) == @overflows(value)
+  claim @notation is :scientific or (result is :too_small) == @vanishes(value)
+
   proof reaches_place(value, @scale - @decimals)
   proof reaches_place(value, value.exponent + value.digits.size - 1 - @decimals)
 
@@ -183,7 +186,8 @@ fn Format.least(self, is_negative: Bool) -> Number {
 // This has no digits, since a bound that fits, such as >999, would look smaller than a cell of
 // 5000.
 fn Format.outlier_mark(self, value: Number) -> Text {
-  claim points_away(result, value)
+  claim points_away(result, value) and 1 <= result.size <= @width
+  claim result[result.size - 1] == if value.is_negative { '<' } else { '>' }
 
   (if value.is_negative { "<" } else { ">" }).repeat(min(3, @width))
 }
@@ -280,6 +284,15 @@ fn with_commas(digits: Str) -> Text {
   text
 }
 
+// A value overflows exactly when its text would be too long, if it were written like the others.
+pub proof fn overflowing_is_not_fitting(format: Format, value: Number) {
+  require format.notation is not :scientific, not format.vanishes(value)
+
+  claim if format.round(value) returns rounded and format.written(rounded) returns text {
+    format.overflows(value) == (text.char_count() > format.width)
+  }
+}
+
 // The claims are written in terms of these definitions, which never run.
 
 pub spec fn allows_scale(notation: Notation, scale: Int) -> Bool {
@@ -294,7 +307,7 @@ internal spec fn Format.is_true_of(self, cell: Cell, note: Text?, value: Number)
   match cell.kind {
     :number => @shows(cell.text, note, value)
     :too_small => @marks_too_small(cell.text, note, value)
-    :outlier => points_away(cell.text, value)
+    :outlier => points_away(cell.text, value) and (@notation is :scientific or @overflows(value))
   }
 }
 
@@ -318,6 +331,18 @@ spec fn Format.marks_too_small(self, text: [u8], note: Text?, value: Number) -> 
     :over => value.is_negative and figure_in(text, note) == some(Figure { count: -1, place })
     else => false
   }
+}
+
+// Whether a value, once it's rounded at a shared scale, needs more characters than the width.
+internal spec fn Format.overflows(self, value: Number) -> Bool {
+  whole = max(value.rounded_length(@scale - @decimals) - @decimals, 1)
+  commas = if @notation is :grouped { (whole - 1) / 3 } else { 0 }
+  needed = Int(value.is_negative) + whole + commas + Int(@decimals > 0) + @decimals + @suffix_width
+  needed > @width and not @vanishes(value)
+}
+
+internal spec fn Format.vanishes(self, value: Number) -> Bool {
+  value.digits.size > 0 and value.rounded_length(@scale - @decimals) == 0
 }
 
 spec fn points_away(text: [u8], value: Number) -> Bool {

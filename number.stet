@@ -65,10 +65,7 @@ pub fn Number.is_nearer_zero_than(self, other: Number) -> Bool {
 // every digit down to that place, so check first that the magnitude isn't far above it.
 pub fn Number.round(self, place: Int) -> Number {
   claim result.exponent == place and rounds_to(self, result)
-  claim if @digits.size > 0 and place <= @exponent + @digits.size {
-    kept = @digits.size + @exponent - place
-    result.digits.size == kept + Int(adds_digit(@digits, kept))
-  }
+  claim result.digits.size == @rounded_length(place)
 
   kept = @digits.size + @exponent - place
   proof {
@@ -138,6 +135,12 @@ pub spec fn value_of(digits: [u8]) -> Int { value_of_digits(digits, 10) }
 // Whether rounding to the first `kept` digits carries out of them, as it does for 99|7.
 pub spec fn adds_digit(digits: [u8], kept: Int) -> Bool {
   0 <= kept < digits.size and digits[kept] >= '5' and every at in 0..kept { digits[at] == '9' }
+}
+
+// How many digits there are after rounding to a multiple of 10^`place`.
+pub spec fn Number.rounded_length(self, place: Int) -> Int {
+  kept = @digits.size + @exponent - place
+  if @digits.size == 0 or kept < 0 { 0 } else { kept + Int(adds_digit(@digits, kept)) }
 }
 
 // How many times 10^`exponent` the number is.
