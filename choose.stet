@@ -24,6 +24,7 @@ Cost is Ordered
 
 // Returns none if no permitted format can show the values.
 pub fn best_format(values: [Number], width: Width, notations: [Notation]) -> Format? {
+  proved require every value in values { value.is_trimmed() }
   claim if result is some(format) { format.width == width and notations.has(format.notation) }
 
   column = Survey.of(values)

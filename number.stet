@@ -52,13 +52,22 @@ pub fn Number.times_ten(self) -> Number { Number { ..self, exponent: @exponent +
 
 // This and `is_nearer_zero_than` are for numbers whose digits don't end in a zero.
 pub fn Number.is_less_than(self, other: Number) -> Bool {
+  claim never panics
+  claim result == @comes_before(other)
+
   if @is_negative != other.is_negative { return @is_negative }
   if @is_negative { other.is_nearer_zero_than(self) } else { @is_nearer_zero_than(other) }
 }
 
 pub fn Number.is_nearer_zero_than(self, other: Number) -> Bool {
+  claim never panics
+  claim result == @is_smaller_than(other)
+
   if @is_zero() or other.is_zero() { return not other.is_zero() }
-  (@magnitude(), @digits[..]) < (other.magnitude(), other.digits[..])
+
+  // A sort is only known to be in order if its comparison can't overflow.
+  (i128(@exponent) + @digits.size, @digits[..])
+    < (i128(other.exponent) + other.digits.size, other.digits[..])
 }
 
 // Rounds to the nearest multiple of 10^`place`, with ties going away from zero. This writes out
@@ -120,6 +129,23 @@ pub spec fn Number.stands_for(self, value: Unbounded) -> Bool {
 
 pub spec fn Number.is_trimmed(self) -> Bool {
   @digits.size == 0 or @digits[@digits.size - 1] != '0'
+}
+
+// The place just above the first digit.
+pub spec fn Number.end(self) -> Int { @exponent + @digits.size }
+
+pub spec fn Number.is_smaller_than(self, other: Number) -> Bool { @is_smaller_by(0, other) }
+
+// Whether this, times 10^`shift`, is nearer to zero than `other`, going by the digits.
+pub spec fn Number.is_smaller_by(self, shift: Int, other: Number) -> Bool {
+  if @digits.size == 0 or other.digits.size == 0 { return other.digits.size > 0 }
+  if @end() + shift != other.end() { return @end() + shift < other.end() }
+  @digits.bytes.less(other.digits)
+}
+
+pub spec fn Number.comes_before(self, other: Number) -> Bool {
+  if @is_negative != other.is_negative { return @is_negative }
+  if @is_negative { other.is_smaller_than(self) } else { @is_smaller_than(other) }
 }
 
 pub spec fn all_digits(text: [u8]) -> Bool {

@@ -3,7 +3,7 @@
 part proofs/order
 
 import ./cells { Format, Reading }
-import ./number { Number, length_bounds, rounds_to, value_of }
+import ./number { Number, rounds_to, size_bounds }
 
 // A larger value never displays as a smaller number.
 pub proof fn numbers_keep_order(format: Format, lesser: Number, larger: Number) {

@@ -10,21 +10,6 @@ proof fn finer_unit(value: Number, coarse: Int, unit: Int) {
   pow10_of_sum(value.exponent - coarse, coarse - unit)
 }
 
-proof fn size_bounds(value: Number, unit: Int) {
-  require unit <= value.exponent
-
-  spec length = value.exponent + value.digits.size - unit
-  claim value.size_in(unit) < pow10(length)
-  claim if value.digits.size > 0 {
-    pow10(length - 1) <= value.size_in(unit)
-  } else {
-    value.size_in(unit) == 0
-  }
-
-  length_bounds(value.digits)
-  pow10_of_sum(value.digits.size, value.exponent - unit)
-}
-
 proof fn comparing_in(a: Number, b: Number, unit: Int) {
   require unit <= a.exponent, unit <= b.exponent
   claim is_at_most(a, b) == (amount_in(a, unit) <= amount_in(b, unit))
