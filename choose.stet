@@ -1,9 +1,11 @@
 // Finds the format that suits a column best.
 
+part proofs/choose
+
 import ./cells { Format, Notation, Width, allows_scale, max_prefix_scale }
-import ./number { Number }
+import ./number { Number, lengths_keep_order }
 import ./score { Score, count_signless_marks }
-import ./survey { Survey }
+import ./survey { Survey, dwarfs_most, lies_between }
 
 // The format with the least cost wins. Each field only breaks a tie in the ones above it.
 type Cost {
@@ -26,15 +28,21 @@ Cost is Ordered
 pub fn best_format(values: [Number], width: Width, notations: [Notation]) -> Format? {
   proved require every value in values { value.is_trimmed() }
   claim if result is some(format) { format.width == width and notations.has(format.notation) }
+  claim if result is some(format) { is_fair_to(format, values) }
 
   column = Survey.of(values)
   var ranked = List<(Cost, Format)>()
   for preference, notation in notations {
     invariant every entry in ranked { entry.1.width == width and notations.has(entry.1.notation) }
+    invariant every entry in ranked { is_fair_to(entry.1, column.ascending) }
 
     for format in candidates(column, notation, width) {
       ranked.push((Cost.of(format, column, preference), format))
     }
+  }
+
+  prove every entry in ranked { is_fair_to(entry.1, values) } by {
+    in_any_order(entry.1, column.ascending, values)
   }
 
   (try ranked.min_by(((cost, _)) => cost)).1
@@ -63,6 +71,7 @@ fn natural_scale(magnitude: Int) -> Int { magnitude - magnitude.floor_mod(3) }
 // The formats in one notation that could win.
 fn candidates(column: Survey, notation: Notation, width: Width) -> List<Format> {
   claim every format in result { format.width == width and format.notation == notation }
+  claim every format in result { is_fair_to(format, column.ascending) }
 
   if notation is :scientific { return finest_scientific(column.ascending, width) }
   scales(column, notation, width)
@@ -72,6 +81,10 @@ fn candidates(column: Survey, notation: Notation, width: Width) -> List<Format> 
 // Scientific notation never marks a value, so only the most decimals that they all have room for
 // could win.
 fn finest_scientific(values: [Number], width: Width) -> List<Format> {
+  claim every format in result {
+    format.width == width and format.notation is :scientific and is_fair_to(format, values)
+  }
+
   most_digits = values.map(value => value.digits.size).max() else 0
   for decimals in reverse 0..most_digits.clamp(1, width) {
     format = Format.scientific(values, decimals, width)
@@ -106,6 +119,8 @@ fn scales(column: Survey, notation: Notation, width: Width) -> List<Int> {
 // The precisions that could win in one notation and scale. More decimals never cost more, unless
 // they crowd out a value or the sign of a mark, so this keeps only the finest for each such loss.
 fn precisions(column: Survey, base: Format) -> List<Format> {
+  proved require base.notation is not :scientific
+  claim every format in result { is_fair_to(format, column.ascending) }
   claim every format in result {
     format.width == base.width and format.notation == base.notation
   }
@@ -113,12 +128,16 @@ fn precisions(column: Survey, base: Format) -> List<Format> {
   var found = List<Format>(), least_loss = (column.ascending.size + 1, 0)
   exact = base.scale - (column.finest_place else base.scale)
   for decimals in reverse 0..=exact.clamp(0, base.width) {
+    invariant every kept in found { is_fair_to(kept, column.ascending) }
+
     format = base.with_decimals(decimals)
     if not can_show(format, column) { continue }
     loss =
       (count_outliers(format, column.ascending), count_signless_marks(format, column.ascending))
     if loss < least_loss {
-      found.push(without_idle_decimals(format, column.ascending))
+      trimmed = without_idle_decimals(format, column.ascending)
+      proof holding_the_ordinary(trimmed, column)
+      found.push(trimmed)
       least_loss = loss
     }
 
@@ -130,6 +149,10 @@ fn precisions(column: Survey, base: Format) -> List<Format> {
 
 // Whether every ordinary value fits, and the largest of them is more than a mark.
 fn can_show(format: Format, column: Survey) -> Bool {
+  claim if result and format.notation is not :scientific {
+    holds_ends(format, column.ordinary_ends)
+  }
+
   readings = column.ordinary_ends.map(end => format.reading(end))
   has_digits = readings.any(reading => reading is :number(rounded) and not rounded.is_zero())
   not readings.has(:outlier) and (has_digits or not readings.has(:too_small))
@@ -146,8 +169,23 @@ fn count_outliers(format: Format, ascending: [Number]) -> Int {
 
 // Drops the decimals that only values shown as marks have any use for.
 fn without_idle_decimals(format: Format, values: [Number]) -> Format {
+  proved require format.notation is not :scientific
+  claim result.width == format.width and result.notation == format.notation
+  claim every value in values {
+    format.overflows(value)
+      or not result.overflows(value) and result.vanishes(value) == format.vanishes(value)
+  }
+
   var decimals = 0
-  for value in values {
+  for at, value in values {
+    invariant 0 <= decimals <= format.decimals
+    invariant every seen in values[..at] {
+      seen.digits.size == 0
+        or format.overflows(seen)
+        or format.vanishes(seen)
+        or min(format.scale - seen.exponent, format.decimals) <= decimals
+    }
+
     wanted = min(format.scale - value.exponent, format.decimals)
     if wanted > decimals and not value.is_zero() and format.reading(value) is :number(_) {
       decimals = wanted
@@ -155,4 +193,15 @@ fn without_idle_decimals(format: Format, values: [Number]) -> Format {
   }
 
   format.with_decimals(decimals)
+}
+
+// Only a value that dwarfs most of the others is set apart, and scientific notation marks none.
+pub spec fn is_fair_to(format: Format, values: [Number]) -> Bool {
+  every value in values {
+    if format.notation is :scientific {
+      format.reading(value) returns _ and format.reading(value) is :number(_)
+    } else {
+      not format.overflows(value) or dwarfs_most(value, values)
+    }
+  }
 }

@@ -7,6 +7,7 @@ import decimal { Unbounded }
 import ./cells
 import ./choose
 import ./number { Number }
+import ./survey { dwarfs_most }
 
 pub type Width = cells.Width
 pub type Notation = cells.Notation
@@ -64,6 +65,17 @@ pub fn fit(values: [Unbounded], width: Int, notations: [Notation]) -> Column fai
 
   claim if succeeds { result.note == result.format.note() }
 
+  // Only a value that's far beyond the rest is set apart, and scientific notation has no marks.
+  claim if succeeds {
+    every index, cell in result.cells {
+      cell.kind is not :outlier or dwarfs_most(Number.of(values[index]), exact_numbers(values))
+    }
+  }
+
+  claim if succeeds and result.format.notation is :scientific {
+    every cell in result.cells { cell.kind is :number }
+  }
+
   // No value is hidden without being handed back.
   claim if succeeds {
     every index, cell in result.cells {
@@ -80,7 +92,7 @@ pub fn fit(values: [Unbounded], width: Int, notations: [Notation]) -> Column fai
   if notations.is_empty() { fail :no_notations }
   if width < 1 { fail :too_narrow(width) }
 
-  numbers = values.map(Number.of)
+  numbers = exact_numbers(values)
   format = choose.best_format(numbers, width, notations) else fail :too_narrow(width)
   shown = numbers.map(number => format.cell(number))
   var outliers = List<Outlier>()
@@ -99,4 +111,11 @@ pub fn fit(values: [Unbounded], width: Int, notations: [Notation]) -> Column fai
   }
 
   Column { cells: shown, note: format.note(), outliers, format }
+}
+
+fn exact_numbers(values: [Unbounded]) -> List<Number> {
+  claim result.size == values.size
+  claim every index, number in result { number == Number.of(values[index]) }
+
+  values.map(Number.of)
 }
