@@ -116,6 +116,8 @@ internal fn Format.cell(self, value: Number) -> Cell {
   claim result.text.char_count() == @width
   claim if @reading(value) is :number(rounded) { spells(result.text, @note(), rounded) }
   claim @is_true_of(result, @note(), value)
+  claim (mark_in(result.text) is :about_zero)
+    == (result.kind is :too_small and not @has_room_for_bound(value.is_negative))
   claim match @reading(value) {
     :number(rounded) => result == Cell { text: @written(rounded).pad_start(@width), kind: :number }
     :too_small => result.kind is :too_small

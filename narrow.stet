@@ -60,10 +60,15 @@ pub fn fit(values: [Unbounded], width: Int, notations: [Notation]) -> Column fai
 
   // One format makes every cell, so what's proved of formats holds for the column.
   claim if succeeds {
-    every index, cell in result.cells { cell == result.format.cell(Number.of(values[index])) }
+    every index, cell in result.cells {
+      number = Number.of(values[index])
+      result.format.cell(number) returns _ and cell == result.format.cell(number)
+    }
   }
 
-  claim if succeeds { result.note == result.format.note() }
+  claim if succeeds {
+    result.format.note() returns _ and result.note == result.format.note()
+  }
 
   // Only a value that's far beyond the rest is set apart, and scientific notation has no marks.
   claim if succeeds {

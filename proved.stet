@@ -2,8 +2,32 @@
 
 part proofs/order
 
-import ./cells { Format, Reading }
+import decimal { Unbounded }
+import ./cells { Format, Notation, Reading }
+import ./narrow
+import ./reader { looks_smaller, mark_in, rank }
 import ./number { Number, rounds_to, size_bounds }
+
+// In a column that `fit` returns, a larger value's text never reads as smaller than a lesser one's.
+pub proof fn cells_keep_order(
+  values: [Unbounded],
+  width: Int,
+  notations: [Notation],
+  low: Size,
+  high: Size,
+) {
+  require low < values.size, high < values.size
+  require Number.of(values[low]) returns _, Number.of(values[high]) returns _
+  require is_at_most(Number.of(values[low]), Number.of(values[high]))
+
+  claim if narrow.fit(values, width, notations) returns column {
+    not looks_smaller(column.cells[high].text, column.cells[low].text, column.note)
+  }
+
+  if narrow.fit(values, width, notations) returns column {
+    text_keeps_order(column.format, Number.of(values[low]), Number.of(values[high]))
+  }
+}
 
 // A larger value never displays as a smaller number.
 pub proof fn numbers_keep_order(format: Format, lesser: Number, larger: Number) {

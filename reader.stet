@@ -134,3 +134,26 @@ pub spec fn power_of_note(note: Text?) -> Int? {
     else => parsed_int(try words.bytes.strip_prefix("in units of 1e"))
   }
 }
+
+// Whether a reader would take the first cell for a smaller value than the second.
+pub spec fn looks_smaller(a: [u8], b: [u8], note: Text?) -> Bool {
+  if mark_in(a) is not :unmarked or mark_in(b) is not :unmarked { return rank(a) < rank(b) }
+  figure_in(a, note) is some(low) and figure_in(b, note) is some(high) and low.is_below(high)
+}
+
+// Where a cell goes on the number line, by its mark and its sign.
+pub spec fn rank(text: [u8]) -> Int {
+  match mark_in(text) {
+    :far_below => -3
+    :over => -1
+    :about_zero | :garbled => 0
+    :under => 1
+    :far_above => 3
+    :unmarked => 2 * count_in(numeral_in(text)).sign()
+  }
+}
+
+pub spec fn Figure.is_below(self, other: Figure) -> Bool {
+  unit = min(@place, other.place)
+  @count * pow10(@place - unit) < other.count * pow10(other.place - unit)
+}

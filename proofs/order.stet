@@ -89,3 +89,33 @@ proof fn sizes_keep_order(format: Format, near: Number, far: Number, unit: Int) 
     first_places_keep_order(outer, inner, unit)
   }
 }
+
+// A cell's text ranks as its reading does, except that ~0 has no sign.
+proof fn ranking(format: Format, value: Number) {
+  require format.cell(value) returns _, format.reading(value) returns _, format.note() returns _
+  require value.digits.size > 0 or format.reading(value) is :number(_)
+
+  spec reading = format.reading(value)
+  spec is_signless = reading is :too_small and not format.has_room_for_bound(value.is_negative)
+  claim rank(format.cell(value).text) == if is_signless { 0 } else { zone(value, reading) }
+  claim (mark_in(format.cell(value).text) is :unmarked) == (reading is :number(_))
+}
+
+proof fn text_keeps_order(format: Format, lesser: Number, larger: Number) {
+  require is_at_most(lesser, larger), format.note() returns _
+  require format.cell(lesser) returns _, format.cell(larger) returns _
+  require may_show(format, lesser), may_show(format, larger)
+  claim not looks_smaller(format.cell(larger).text, format.cell(lesser).text, format.note())
+
+  ranking(format, lesser)
+  ranking(format, larger)
+  numbers_keep_order(format, lesser, larger)
+  if format.notation is not :scientific { marks_keep_order(format, lesser, larger) }
+}
+
+// A chosen format never marks zero, nor any value in scientific notation.
+spec fn may_show(format: Format, value: Number) -> Bool {
+  format.reading(value) returns _
+    and (format.reading(value) is :number(_)
+      or value.digits.size > 0 and format.notation is not :scientific)
+}
