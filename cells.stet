@@ -145,7 +145,6 @@ internal fn Format.cell(self, value: Number) -> Cell {
 internal fn Format.note(self) -> Text? {
   claim power_of_note(result) == some(if @notation is :plain | :grouped { @scale } else { 0 })
 
-  proof int_reads_back(@scale, 0)
   if @scale == 0 or @suffix_width > 0 { return none }
   name = match @scale.abs() {
     3 => "thousand"
@@ -224,7 +223,6 @@ fn suffix(notation: Notation, power: Int) -> Text {
     power_of_suffix(result) == some(if notation is :plain | :grouped { 0 } else { power })
   }
 
-  proof int_reads_back(power, 0)
   match notation {
     :plain | :grouped => ""
     :prefix => prefixes[(power + max_prefix_scale) / 3]

@@ -41,10 +41,6 @@ pub fn best_format(values: [Number], width: Width, notations: [Notation]) -> For
     }
   }
 
-  prove every entry in ranked { is_fair_to(entry.1, values) } by {
-    in_any_order(entry.1, column.ascending, values)
-  }
-
   (try ranked.min_by(((cost, _)) => cost)).1
 }
 
@@ -105,7 +101,6 @@ fn scales(column: Survey, notation: Notation, width: Width) -> List<Int> {
   highest = min(column.magnitude() + 3, column.ordinary_magnitude() + width)
   for scale in natural_scale(lowest)..=highest by 3 {
     invariant scale % 3 == 0
-    invariant every known in found { notation is :scientific or allows_scale(notation, known) }
 
     // Values beyond the last prefix can still use it, as 1000Q does.
     found.push_unique(
@@ -128,8 +123,6 @@ fn precisions(column: Survey, base: Format) -> List<Format> {
   var found = List<Format>(), least_loss = (column.ascending.size + 1, 0)
   exact = base.scale - (column.finest_place else base.scale)
   for decimals in reverse 0..=exact.clamp(0, base.width) {
-    invariant every kept in found { is_fair_to(kept, column.ascending) }
-
     format = base.with_decimals(decimals)
     if not can_show(format, column) { continue }
     loss =

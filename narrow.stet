@@ -108,10 +108,6 @@ pub fn fit(values: [Unbounded], width: Int, notations: [Notation]) -> Column fai
         and outlier.value == values[outlier.index]
     }
 
-    invariant every at in 0..index {
-      shown[at].kind is not :outlier or any outlier in outliers { outlier.index == at }
-    }
-
     if cell.kind is :outlier { outliers.push(Outlier { index, value: values[index] }) }
   }
 

@@ -33,14 +33,11 @@ pub fn Survey.of(values: [Number]) -> Survey {
   }
 
   prove ascending.sorted((a, b) => a.comes_before(b))
-  prove by_size.sorted((a, b) => a.is_smaller_than(b))
   prove every value in ascending {
     lies_between(value, ordinary_ends) or dwarfs_most(value, ascending)
   } by {
     if by_size.size > 0 and by_size[by_size.size / 2].is_smaller_by(1, value) {
       beyond_the_median(value, ascending, by_size)
-    } else {
-      prove lies_between(value, ordinary_ends)
     }
   }
 

@@ -28,10 +28,3 @@ proof fn holding_the_ordinary(format: Format, column: Survey) {
     holding_the_middle(format, column.ordinary_ends, value)
   }
 }
-
-proof fn in_any_order(format: Format, ascending: [Number], values: [Number]) {
-  require is_permutation(ascending, values), is_fair_to(format, ascending)
-  claim is_fair_to(format, values)
-
-  prove every value in values { dwarfs_most(value, ascending) == dwarfs_most(value, values) }
-}

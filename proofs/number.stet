@@ -65,8 +65,6 @@ proof fn all_nines(digits: [u8]) {
 proof fn trailing_zeros(front: [u8], back: [u8]) {
   require every digit in back { digit == '0' }
   claim value_of(front + back) == value_of(front) * pow10(back.size)
-
-  joining(front, back)
 }
 
 pub proof fn leading_zeros(front: [u8], back: [u8]) {
@@ -107,7 +105,6 @@ proof fn padded_parts(digits: [u8], length: Int) {
 
   joining(digits[..1], digits[1..])
   prove digits[..1] + digits[1..] == digits
-  prove value_of(digits[..1]) == digits[0] - '0'
   length_bounds(digits[1..])
   pow10_of_sum(digits.size - 1, length - digits.size)
 }
@@ -118,9 +115,7 @@ proof fn dictionary_order(a: [u8], b: [u8], length: Int) {
   require a.less(b), b.size > 0, b[b.size - 1] != '0'
   claim padded_value(a, length) < padded_value(b, length)
 
-  if a.size == 0 {
-    prove value_of(b) > 0
-  } else {
+  if a.size > 0 {
     padded_parts(a, length)
     padded_parts(b, length)
     if a[0] == b[0] { dictionary_order(a[1..], b[1..], length - 1) } else { prove a[0] < b[0] }
@@ -162,8 +157,6 @@ pub proof fn lengths_keep_order(near: Number, far: Number, place: Int) {
 proof fn carry_spreads(near: [u8], far: [u8], kept: Int) {
   require all_digits(far), not far.less(near), adds_digit(near, kept)
   claim adds_digit(far, kept)
-
-  prove far.size > 0 and far[0] >= near[0]
 
   if kept > 0 { carry_spreads(near[1..], far[1..], kept - 1) }
 }

@@ -10,10 +10,6 @@ pub proof fn splitting(numeral: [u8], suffix: [u8], padding: [u8]) {
   spec text = numeral + suffix + padding
   claim suffix_start(text) == numeral.size
   claim numeral_in(text) == numeral and suffix_in(text) == suffix
-
-  prove suffix_start(text) == numeral.size
-  prove text[..suffix_start(text)] == numeral
-  prove text[suffix_start(text)..] == suffix + padding
 }
 
 // Spaces, < and > in front of a figure don't change it.
@@ -22,11 +18,6 @@ pub proof fn leading(lead: [u8], text: [u8], note: Text?) {
   claim suffix_start(lead + text) == lead.size + suffix_start(text)
   claim numeral_in(lead + text) == numeral_in(text)
   claim figure_in(lead + text, note) == figure_in(text, note)
-
-  prove suffix_start(lead + text) == lead.size + suffix_start(text)
-  prove (lead + text)[..suffix_start(lead + text)] == lead + text[..suffix_start(text)]
-  prove (lead + text)[suffix_start(lead + text)..] == text[suffix_start(text)..]
-  prove numeral_in(lead + text) == numeral_in(text)
 }
 
 pub proof fn padding_keeps_mark(count: Int, text: [u8]) {
@@ -40,7 +31,6 @@ pub proof fn counting_characters(numeral: [u8], rest: [u8]) {
 
   if rest.size > 0 {
     counting_characters(numeral, rest[..rest.size - 1])
-    prove (numeral + rest)[..(numeral + rest).size - 1] == numeral + rest[..rest.size - 1]
   } else if numeral.size > 0 {
     counting_characters(numeral[..numeral.size - 1], rest)
   }

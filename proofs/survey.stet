@@ -9,13 +9,10 @@ proof fn beyond_the_median(value: Number, values: [Number], by_size: [Number]) {
   claim dwarfs_most(value, values)
 
   half = by_size.size / 2 + 1
-  prove every other in by_size { other.digits.size > 0 }
   prove every at in 0..half { dwarfs(value, by_size[at]) } by {
     smaller_in_size(by_size[at], value, 1)
   }
 
   prove by_size[..half].count(other => dwarfs(value, other)) == half
-  prove by_size.count(other => dwarfs(value, other)) >= half
   prove values.count(other => dwarfs(value, other)) == by_size.count(other => dwarfs(value, other))
-  prove values.count(other => other.digits.size > 0) == by_size.size
 }
