@@ -3,7 +3,7 @@
 ## Open questions about the spec
 - **May a prefix or an exponent differ from cell to cell?** The spec asks for one scale, so `:prefix` and `:exponent` share theirs. But it also speaks of fractions to billions in seven characters, which no one scale can hold. So a caller may also permit `:scientific`, where each cell has its own exponent. A column never mixes k and M.
 - **What is an outlier, and how is it set apart?** Here it's a value more than ten times the median size, and only if hiding it tells more values apart. Its cell has no digits, since "4.2G" under "in thousands" would be misread. In a long-tailed column this can hide many of the largest values, though always fewer than half.
-- **Does every visible difference count as preserved?** Here one that's an accident of rounding doesn't, or the package would drop decimals to show 1.4999999 and 1.5000001 as 1 and 2.
+- **Does every visible difference count as preserved?** Here one that's an accident of rounding doesn't, or the package would drop decimals to show 1.4999999 and 1.5000001 as 1 and 2. So rule 6 doesn't count a difference that one more decimal would hide.
 - **Is `~0` told apart from `<0.01`?** A negative bound is one character longer, so a column can have both. Their text differs, but `~0` has no sign. Here rule 6 holds on either answer: the format has the most cells that differ, and then the most that differ if those two count as one. So a decimal may be given up to show `>-0.1` and `<0.1`.
 
 ## Rules that must always hold

@@ -61,18 +61,25 @@ Each line only breaks a tie in the ones above it.
 6. The fewest digits lost.
 7. The scale nearest to the one that gives the largest value, possible outliers aside, one to three digits before the point. Then the fewest decimals, and then the lower scale.
 
-With a width of 7 and every notation, 100 rows take about 0.2 ms, and a million about 3 s. Where the values could fill a much greater width, the time grows with its square or more.
+With a width of 7 and every notation, 100 rows take about 0.2 ms, and a million about 3 s. Tiny values of both signs can add half as much again, since more formats have to be compared. Where the values could fill a much greater width, the time grows with its square or more.
 
 ## What's proved, and what's only tested
-These are proved for every column that `fit` returns:
+These are proved for every column that `fit` returns. They're about the text of the cells and the note, read as reader.stet says, which shares nothing with the code that writes them.
 - There's a cell for each value, exactly as many characters long as the width. They all come from one format, in a permitted notation.
-- The digits and sign of a number are those of its value rounded to the nearest, and the point is in the right place.
-- A larger value never gets a smaller number. With a shared scale, the marks keep that order too (proved.stet).
-- A value that isn't zero never gets the number zero. It's marked as too small exactly when it would round to zero.
-- Every outlier's mark points the way of its sign, and its exact value is handed back.
+- A number, with its prefix or exponent and the note applied, is its value rounded to the last digit shown. The numbers all have the same count of decimals, and their points line up.
+- A value that isn't zero never shows as zero. It's marked as too small exactly when it would round to zero. A bound such as `<0.01` is true of it, at the column's scale.
+- A larger value never reads as smaller than a lesser one, marks included (proved.stet). Here `~0` counts as level with zero.
+- A value is only set apart if it doesn't fit in the chosen format, and is more than ten times the size of over half of the nonzero values. Its mark points the way of its sign, and its exact value is handed back.
+- Scientific notation never has marks.
 
-These are only tested, by examples, by reading random columns back from their text, and against a model that tries every format:
-- Taking the digits and the exponent from an `Unbounded`, which is where the proofs start.
-- The prefix, the exponent and the note, where the commas go, the bound in a too-small mark, and that the points line up.
-- That the chosen format is the best, that only far values are set apart, and that scientific notation never has marks.
+Where the proofs stop:
+- They start from what std says of an `Unbounded`: its sign, the digits that it prints, and its `size()`. That those agree with the number that you made is only tested.
+- They say nothing of a call that fails or panics, so they don't show that any column is accepted.
+- They don't say which format is chosen.
+
+These are only tested:
+- That no other permitted format tells more values apart, and the rest of how the format is chosen. So is that a value is only set apart when that helps.
+- Where the commas go, that a bound lines up with the numbers, and that `~0` is only used when the bound doesn't fit.
 - That `fit` fails only when no format will do, and doesn't panic. A width too great for the cells to fit in memory will panic.
+
+The tests read random columns back from their text, and compare them with a model that writes the column out in every format. Those columns have up to 60 rows and a width of up to 24, reach every prefix, and go a little past 1e1000 and 1e-1000. Beyond that there are only examples, of which the longest has 50,001 rows.
