@@ -3,9 +3,9 @@
 
 import ./number { Number, leading_zeros, length_bounds, reaches_place, rounds_to, value_of }
 import ./reader {
-  Figure, has_digit, mark_in, padding_keeps_mark, count_in, counting_characters, decimals_in,
-  digits_in, figure_in, is_numeric, is_suffix, leading, splitting, point_column, point_in,
-  numeral_in, suffix_start, power_of_note, power_of_suffix,
+  Figure, count_in, counting_characters, decimals_in, digits_in, figure_in, has_digit, is_numeric,
+  is_suffix, leading, mark_in, numeral_in, padding_keeps_mark, point_column, point_in,
+  power_of_note, power_of_suffix, splitting, suffix_start,
 }
 
 pub type Notation =
