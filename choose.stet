@@ -2,9 +2,10 @@
 
 part proofs/choose
 
+import ./bands { Bands }
 import ./cells { Format, Notation, Width, allows_scale, max_prefix_scale }
 import ./number { Number, lengths_keep_order }
-import ./score { Score, count_signless_marks }
+import ./score { Score }
 import ./survey { Survey, dwarfs_most, lies_between }
 
 // The format with the least cost wins. Each field only breaks a tie in the ones above it.
@@ -16,7 +17,7 @@ type Cost {
   rough: Int,
   preference: Int,
   needs_note: Bool,
-  digits_lost: Int,
+  digits_lost: Int,  // Less the number of digits in the column, which is the same for every format.
   distance_from_natural_scale: Int,
   decimals: Int,
   scale: Int,
@@ -54,7 +55,7 @@ fn Cost.of(format: Format, column: Survey, preference: Int) -> Cost {
     rough: score.rough,
     preference,
     needs_note: format.note() is not none,
-    digits_lost: score.digits_lost,
+    digits_lost: -score.digits_kept,
     distance_from_natural_scale: (format.scale - natural_scale(column.ordinary_magnitude())).abs(),
     decimals: format.decimals,
     scale: format.scale,
@@ -125,12 +126,12 @@ fn precisions(column: Survey, base: Format) -> List<Format> {
   for decimals in reverse 0..=exact.clamp(0, base.width) {
     format = base.with_decimals(decimals)
     if not can_show(format, column) { continue }
-    loss =
-      (count_outliers(format, column.ascending), count_signless_marks(format, column.ascending))
+    bands = Bands.of(format, column.ascending)
+    if has_idle_decimal(format, bands) { continue }
+    loss = (bands.count_outliers(), bands.count_signless_marks(format))
     if loss < least_loss {
-      trimmed = without_idle_decimals(format, column.ascending)
-      proof holding_the_ordinary(trimmed, column)
-      found.push(trimmed)
+      proof holding_the_ordinary(format, column)
+      found.push(format)
       least_loss = loss
     }
 
@@ -151,41 +152,12 @@ fn can_show(format: Format, column: Survey) -> Bool {
   not readings.has(:outlier) and (has_digits or not readings.has(:too_small))
 }
 
-fn count_outliers(format: Format, ascending: [Number]) -> Int {
-  start =
-    ascending.partition_point(value => value.is_negative and format.reading(value) is :outlier)
-  end = ascending.partition_point(
-    value => value.is_negative or format.reading(value) is not :outlier
-  )
-  ascending.size - (end - start)
-}
-
-// Drops the decimals that only values shown as marks have any use for.
-fn without_idle_decimals(format: Format, values: [Number]) -> Format {
-  proved require format.notation is not :scientific
-  claim result.width == format.width and result.notation == format.notation
-  claim every value in values {
-    format.overflows(value)
-      or not result.overflows(value) and result.vanishes(value) == format.vanishes(value)
-  }
-
-  var decimals = 0
-  for at, value in values {
-    invariant 0 <= decimals <= format.decimals
-    invariant every seen in values[..at] {
-      seen.digits.size == 0
-        or format.overflows(seen)
-        or format.vanishes(seen)
-        or min(format.scale - seen.exponent, format.decimals) <= decimals
-    }
-
-    wanted = min(format.scale - value.exponent, format.decimals)
-    if wanted > decimals and not value.is_zero() and format.reading(value) is :number(_) {
-      decimals = wanted
-    }
-  }
-
-  format.with_decimals(decimals)
+// Whether only values that are shown as marks have any use for the last decimal.
+fn has_idle_decimal(format: Format, bands: Bands) -> Bool {
+  place = format.scale - format.decimals
+  format.decimals > 0
+    and bands.negative.all(value => value.exponent > place)
+    and bands.positive.all(value => value.exponent > place)
 }
 
 // Only a value that dwarfs most of the others is set apart, and scientific notation marks none.

@@ -1,5 +1,6 @@
 // Measures how well a format suits a column, so that formats can be compared.
 
+import ./bands { Bands }
 import ./cells { Format, Reading }
 import ./number { Number }
 
@@ -14,40 +15,46 @@ pub data Score {
   outliers: Int = 0,
   too_small: Int = 0,
   rough: Int = 0,
-  digits_lost: Int = 0,  // Significant digits that aren't shown, over all rows.
+  digits_kept: Int = 0,  // Significant digits that aren't rounded away, over all rows.
 }
 
 // The values are in ascending order.
 pub fn Score.of(format: Format, values: [Number]) -> Score {
-  signless = count_signless_marks(format, values)
-  score = tally(format, values, are_tiny_values_alike: signless == 2)
-  stricter = if signless == 1 { tally(format, values, are_tiny_values_alike: true) } else { score }
+  bands = Bands.of(format, values)
+  signless = bands.count_signless_marks(format)
+  score = tally(format, bands, are_tiny_values_alike: signless == 2)
+  stricter = if signless == 1 { tally(format, bands, are_tiny_values_alike: true) } else { score }
   Score { ..score, clearly_apart: stricter.told_apart }
 }
 
-// If there are too-small values on both sides of zero, how many of the two sides are marked ~0.
-pub fn count_signless_marks(format: Format, ascending: [Number]) -> Int {
-  negative = ascending[..ascending.partition_point(value => value.is_negative)]
-  positive = ascending[ascending.partition_point(value => value.sign() <= 0)..]
-  nearest = negative.last_items(1) + positive.first_items(1)
-  if nearest.count(value => format.reading(value) is :too_small) < 2 { return 0 }
-  nearest.count(value => not format.has_room_for_bound(value.is_negative))
-}
+fn tally(format: Format, bands: Bands, are_tiny_values_alike: Bool) -> Score {
+  var score = Score { outliers: bands.count_outliers(), too_small: bands.count_too_small() }
+  var last_counted: Row? = none, has_counted_tiny = false
 
-fn tally(format: Format, values: [Number], are_tiny_values_alike: Bool) -> Score {
-  var score = Score {}, last_counted: Row? = none, has_counted_tiny = false
-  for value in values {
-    row = Row { value, reading: format.reading(value) }
-    score.add_losses(row)
-    if last_counted is some(last) and not are_told_apart(format, last, row) { continue }
-    if row.reading is :too_small {
-      // A zero may lie between the two marks, so it isn't enough to look at the last row counted.
-      if are_tiny_values_alike and has_counted_tiny { continue }
-      has_counted_tiny = true
+  // One row stands for a band whose cells are all alike. Of the tiny values, the one nearest to
+  // zero is the easiest to tell from a number.
+  for values in [
+    bands.far_below.last_items(1),
+    bands.negative,
+    bands.tiny_negative.last_items(1),
+    bands.zeros.first_items(1),
+    bands.tiny_positive.first_items(1),
+    bands.positive,
+    bands.far_above.first_items(1),
+  ] {
+    for value in values {
+      row = Row { value, reading: format.reading(value) }
+      score.add_digits(row)
+      if last_counted is some(last) and not are_told_apart(format, last, row) { continue }
+      if row.reading is :too_small {
+        // A zero may lie between the two marks, so the last row counted isn't enough to go by.
+        if are_tiny_values_alike and has_counted_tiny { continue }
+        has_counted_tiny = true
+      }
+
+      score.told_apart += 1
+      last_counted = row
     }
-
-    score.told_apart += 1
-    last_counted = row
   }
 
   score
@@ -55,19 +62,13 @@ fn tally(format: Format, values: [Number], are_tiny_values_alike: Bool) -> Score
 
 type Row { value: read Number, reading: Reading }
 
-fn Score.add_losses(edit self, row: Row) {
+fn Score.add_digits(edit self, row: Row) {
+  :number(rounded) = row.reading else return
   if row.value.is_zero() { return }
-  var lost: Int = row.value.digits.size
-  match row.reading {
-    :outlier => @outliers += 1
-    :too_small => @too_small += 1
-    :number(rounded) => {
-      lost = max(rounded.exponent - row.value.exponent, 0)
-      if lost > 0 and row.value.digits.size - lost < enough_digits { @rough += 1 }
-    }
-  }
-
-  @digits_lost += lost
+  lost = max(rounded.exponent - row.value.exponent, 0)
+  kept = row.value.digits.size - lost
+  if lost > 0 and kept < enough_digits { @rough += 1 }
+  @digits_kept += kept
 }
 
 fn are_told_apart(format: Format, a: Row, b: Row) -> Bool {

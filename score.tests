@@ -31,7 +31,7 @@ test "each kind of loss is counted" {
     outliers: 1,
     too_small: 1,
     rough: 1,
-    digits_lost: 10,
+    digits_kept: 7,
   }
 }
 
