@@ -92,6 +92,18 @@ test "a value is only an outlier beyond ten times the median" {
   expect shown("1.01 1.02 1.03 10.31", 4, [:plain]) == "|1.01|1.02|1.03| >>>|"
 }
 
+test "large values aren't hidden for the sake of a small one that's repeated" {
+  expect shown("0.5 0.5 0.5 0.5 1e9 2e9 3e9", 7, [:grouped])
+    == "|     <1|     <1|     <1|     <1|      1|      2|      3|in billions"
+  expect shown("5e-17 ".repeat(5) + "12.5 830 47 1e30", 5, [:plain])
+    == "| <0.1| <0.1| <0.1| <0.1| <0.1| 12.5|830.0| 47.0|  >>>|"
+}
+
+test "a column isn't refused because most of its values are too small to show" {
+  expect shown("1e-40 1e-40 5", 7, [:prefix]) == "|     <1|     <1|      5|"
+  expect shown("0.2 0.2 50", 2, [:plain]) == "|<1|<1|50|"
+}
+
 test "zeros don't make the other values outliers" {
   expect shown("0 0 0 0 2e9", 3, [:plain]) == "|  0|  0|  0|  0|  2|in billions"
 }
