@@ -140,7 +140,7 @@ fn find_match(
 }
 
 // The criteria in README.md, in order. Less is better.
-fn Choice.cost(self, sample: Sample, ordinary: [i128], preference: Int) -> List<Int>? {
+fn Choice.cost(self, sample: Sample, ordinary: [i128]) -> List<Int>? {
   cells = @cells(sample)
   if not @is_allowed(sample.values, ordinary, cells) { return none }
 
@@ -163,7 +163,7 @@ fn Choice.cost(self, sample: Sample, ordinary: [i128], preference: Int) -> List<
     cells.count(cell => cell.kind is :outlier),
     cells.count(cell => cell.kind is :too_small),
     rough,
-    preference,
+    sample.notations.find(@notation) else panic("the notation is permitted"),
     Int(@scale != 0 and @notation is :plain | :grouped),
     lost,
     (@scale - @first_place(largest).floor_div(3) * 3).abs(),
@@ -184,18 +184,22 @@ fn scales(sample: Sample, notation: Notation) -> List<Int> {
   found
 }
 
-fn best_choice(sample: Sample) -> Choice? {
-  ordinary = ordinary_values(sample.values)
-  var ranked = List<(List<Int>, Choice)>()
-  for preference, notation in sample.notations {
+fn all_choices(sample: Sample) -> List<Choice> {
+  var choices = List<Choice>()
+  for notation in sample.notations {
     for scale in scales(sample, notation) {
       for decimals in 0..sample.width {
-        choice = Choice { notation, scale, decimals, unit: sample.unit }
-        if choice.cost(sample, ordinary, preference) is some(cost) { ranked.push((cost, choice)) }
+        choices.push(Choice { notation, scale, decimals, unit: sample.unit })
       }
     }
   }
 
+  choices
+}
+
+fn best_choice(sample: Sample) -> Choice? {
+  ordinary = ordinary_values(sample.values)
+  ranked = all_choices(sample).filter_map(choice => (try choice.cost(sample, ordinary), choice))
   (try ranked.min_by(entry => entry.0)).1
 }
 
@@ -219,3 +223,33 @@ test "every column gets the best format" (seed: u64) { check_choice(Sample.new(s
 test "300 fixed large columns get the best format" { check_choice(Sample.large(u64(each(0..300)))) }
 
 test "every large column gets the best format" (seed: u64) { check_choice(Sample.large(seed)) }
+
+// If any format tells every value apart, and hides none but those far beyond the rest, the column
+// is accepted and no two values look alike. This doesn't go by the model's rules for choosing.
+fn check_no_needless_loss(sample: Sample) {
+  ordinary = ordinary_values(sample.values)
+  different = Set.of(sample.values).size
+  for choice in all_choices(sample) {
+    cells = choice.cells(sample)
+    var has_digits = false, is_fair = true
+    for row, value in sample.values {
+      if value != 0 and cells[row].kind is :number { has_digits = true }
+      may_hide = not ordinary.has(value) and choice.notation is not :scientific
+      if cells[row].kind is :outlier and not may_hide { is_fair = false }
+    }
+
+    if has_digits and is_fair and choice.told_apart(sample.values, cells) == different {
+      expect sample.fit().map(column => Set.of(column.cells.map(cell => cell.text)).size)
+        == different
+      return
+    }
+  }
+}
+
+test "1,000 fixed columns lose no difference where a format keeps them all" {
+  check_no_needless_loss(Sample.layered(u64(each(0..1000))))
+}
+
+test "no column loses a difference where a format keeps them all" (seed: u64) {
+  check_no_needless_loss(each(Sample.new(seed), Sample.layered(seed)))
+}

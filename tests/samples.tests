@@ -76,6 +76,26 @@ pub fn Sample.large(seed: u64) -> Sample {
   Sample { values, unit: magnitude - digits - power, width: 1 + rng.below(24), notations }
 }
 
+// Two to four groups of values, each of its own size, in which a value is often repeated.
+pub fn Sample.layered(seed: u64) -> Sample {
+  var rng = random.new(seed)
+  negatives_in_three = rng.below(4)
+
+  var values = List<i128>()
+  for _ in 0..2 + rng.below(3) {
+    least = 1 + rng.below(10.pow(rng.below(5)))
+    spread = 1 + rng.below(4)
+    power = rng.below(30)
+    for _ in 0..1 + rng.below(8) {
+      size = (least + rng.below(spread)) * ten_to(power)
+      values.push(if rng.below(3) < negatives_in_three { -size } else { size })
+    }
+  }
+
+  notations = some_notations(edit rng, at_most: 2)
+  Sample { values, unit: -rng.below(50), width: 1 + rng.below(9), notations }
+}
+
 fn some_notations(edit rng: random.Rng, at_most: Int) -> List<Notation> {
   var notations: List<Notation> = Notation.all
   rng.shuffle(edit notations)
