@@ -12,7 +12,7 @@
 3. A larger value never displays as smaller than a lesser one.
 4. A value that isn't zero never looks like zero. It's marked as too small to show.
 5. The whole column has one format, in a notation that I permitted, and the note or the cells give its scale.
-6. No other permitted format would have told more of my values apart.
+6. No other permitted format would have told more of my values apart, unless it marks all of my ordinary values as too small. The best format of that kind is only passed over if it loses on the usual criteria, or makes no more pairs of rows differ.
 7. Only a value far beyond the rest is set apart, and I get it back exactly.
 
 ## Other rules

@@ -48,7 +48,7 @@ There's one cell for each value, in the same order, padded to exactly the width.
 | `:too_small` | `<0.01` or `>-0.01` | It isn't zero, but would round to it. If the bound doesn't fit, the mark is `~0`, or `~` in a width of 1. |
 | `:outlier` | `>>>`, or `<<<` if negative | It's set apart, and its exact value is in `column.outliers`. |
 
-A value can only be set apart if it's more than ten times the median size of the nonzero values. All the others have to fit, and the largest of them has to show as a number. If no permitted format manages that, `fit` fails with `:too_narrow`. Four characters are always enough for `:plain` or `:grouped`. An empty list of notations fails with `:no_notations`.
+A value can only be set apart if it's more than ten times the median size of the nonzero values. All the others are *ordinary*, and have to fit or be marked as too small. At least one nonzero value has to show as a number, if there are any. If no permitted format manages that, `fit` fails with `:too_narrow`. Four characters are always enough for `:plain` or `:grouped`. An empty list of notations fails with `:no_notations`.
 
 ## How the format is chosen
 Each line only breaks a tie in the ones above it.
@@ -59,7 +59,9 @@ Each line only breaks a tie in the ones above it.
 4. The notation that comes first in your list.
 5. No need for a note.
 6. The fewest digits lost.
-7. The scale nearest to the one that gives the largest value, possible outliers aside, one to three digits before the point. Then the fewest decimals, and then the lower scale.
+7. The scale nearest to the one that gives the largest ordinary value one to three digits before the point, or the largest value shown if that one is too small. Then the fewest decimals, and then the lower scale.
+
+There's one exception. If the winner marks every nonzero ordinary value as too small, it also has to have more pairs of rows whose cells differ than the best format that doesn't, or that one is used. So seven wild values don't blank out a thousand ratings from 1 to 5.
 
 With a width of 7 and every notation, 100 rows take about 0.2 ms, and a million about 3 s. Tiny values of both signs can add half as much again, since more formats have to be compared. Where the values could fill a much greater width, the time grows with its square or more.
 

@@ -30,6 +30,11 @@ fn cut(values: [Number], comes_first: fn(Number) -> Bool) -> ([Number], [Number]
   (values[..at], values[at..])
 }
 
+// On each side of zero that has one, the farthest value that's shown as a number.
+pub fn Bands.outermost_numbers(self) -> List<Number> {
+  @negative.first_items(1) + @positive.last_items(1)
+}
+
 pub fn Bands.count_outliers(self) -> Int { @far_below.size + @far_above.size }
 
 pub fn Bands.count_too_small(self) -> Int { @tiny_negative.size + @tiny_positive.size }

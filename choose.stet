@@ -6,7 +6,7 @@ import ./bands { Bands }
 import ./cells { Format, Notation, Width, allows_scale, max_prefix_scale }
 import ./number { Number, lengths_keep_order }
 import ./score { Score }
-import ./survey { Survey, dwarfs_most, lies_between }
+import ./survey { Survey, dwarfs_most, largest_magnitude, lies_between }
 
 // The format with the least cost wins. Each field only breaks a tie in the ones above it.
 type Cost {
@@ -42,11 +42,39 @@ pub fn best_format(values: [Number], width: Width, notations: [Notation]) -> For
     }
   }
 
-  (try ranked.min_by(((cost, _)) => cost)).1
+  best = (try ranked.min_by(((cost, _)) => cost)).1
+  if not hides_ordinary(best, column) { return best }
+
+  // A cost counts a repeated value once. By that alone, six wild values would be worth more than a
+  // thousand ratings from 1 to 5.
+  ranked.retain(((_, format)) => not hides_ordinary(format, column))
+  rival = (ranked.min_by(((cost, _)) => cost) else return best).1
+  if count_alike_pairs(best, values) < count_alike_pairs(rival, values) { best } else { rival }
+}
+
+// Whether even the largest ordinary value is too small to show.
+fn hides_ordinary(format: Format, column: Survey) -> Bool {
+  ends = column.ordinary_ends
+  ends.any(end => not end.is_zero())
+    and ends.all(end => end.is_zero() or format.reading(end) is :too_small)
+}
+
+// How many pairs of rows have the same cell.
+fn count_alike_pairs(format: Format, values: [Number]) -> Int {
+  var rows_with = Map<Text, Int>(), pairs = 0
+  for value in values { rows_with.increment(format.cell(value).text) }
+  for _, rows in rows_with { pairs += rows * (rows - 1) / 2 }
+  pairs
 }
 
 fn Cost.of(format: Format, column: Survey, preference: Int) -> Cost {
   score = Score.of(format, column.ascending)
+  magnitude = if hides_ordinary(format, column) {
+    largest_magnitude(Bands.of(format, column.ascending).outermost_numbers())
+  } else {
+    column.ordinary_magnitude()
+  }
+
   Cost {
     not_told_apart: column.ascending.size - score.told_apart,
     not_clearly_apart: column.ascending.size - score.clearly_apart,
@@ -56,7 +84,7 @@ fn Cost.of(format: Format, column: Survey, preference: Int) -> Cost {
     preference,
     needs_note: format.note() is not none,
     digits_lost: -score.digits_kept,
-    distance_from_natural_scale: (format.scale - natural_scale(column.ordinary_magnitude())).abs(),
+    distance_from_natural_scale: (format.scale - natural_scale(magnitude)).abs(),
     decimals: format.decimals,
     scale: format.scale,
   }
@@ -91,25 +119,28 @@ fn finest_scientific(values: [Number], width: Width) -> List<Format> {
   []
 }
 
-// The scales that could win. A lower one overflows or only adds zeros at the end. A higher one
-// hides the ordinary values or only adds zeros at the start.
+// The scales that could win, which are those near a value that might be the largest one shown. At a
+// lower one it overflows or only gains zeros at the end, and at a higher one zeros at the start.
 fn scales(column: Survey, notation: Notation, width: Width) -> List<Int> {
   claim every scale in result { notation is :scientific or allows_scale(notation, scale) }
 
-  var found: List<Int> = [0]
-  finest = column.finest_place else return found
-  lowest = max(finest, column.ordinary_magnitude() - width)
-  highest = min(column.magnitude() + 3, column.ordinary_magnitude() + width)
-  for scale in natural_scale(lowest)..=highest by 3 {
-    invariant scale % 3 == 0
+  var found = Set.of([0])
+  finest = column.finest_place else return [0]
+  for magnitude in column.upper_magnitudes {
+    invariant every kept in found { notation is :scientific or allows_scale(notation, kept) }
 
-    // Values beyond the last prefix can still use it, as 1000Q does.
-    found.push_unique(
-      if notation is :prefix { scale.clamp(-max_prefix_scale, max_prefix_scale) } else { scale }
-    )
+    for scale in natural_scale(max(finest, magnitude - width))..=magnitude + 3 by 3 {
+      invariant scale % 3 == 0
+      invariant every kept in found { notation is :scientific or allows_scale(notation, kept) }
+
+      // Values beyond the last prefix can still use it, as 1000Q does.
+      found.add(
+        if notation is :prefix { scale.clamp(-max_prefix_scale, max_prefix_scale) } else { scale }
+      )
+    }
   }
 
-  found
+  found.keys()
 }
 
 // The precisions that could win in one notation and scale. More decimals never cost more, unless
@@ -125,9 +156,9 @@ fn precisions(column: Survey, base: Format) -> List<Format> {
   exact = base.scale - (column.finest_place else base.scale)
   for decimals in reverse 0..=exact.clamp(0, base.width) {
     format = base.with_decimals(decimals)
-    if not can_show(format, column) { continue }
+    if column.ordinary_ends.any(end => format.reading(end) is :outlier) { continue }
     bands = Bands.of(format, column.ascending)
-    if has_idle_decimal(format, bands) { continue }
+    if not has_digits(format, column, bands) or has_idle_decimal(format, bands) { continue }
     loss = (bands.count_outliers(), bands.count_signless_marks(format))
     if loss < least_loss {
       proof holding_the_ordinary(format, column)
@@ -141,15 +172,11 @@ fn precisions(column: Survey, base: Format) -> List<Format> {
   found
 }
 
-// Whether every ordinary value fits, and the largest of them is more than a mark.
-fn can_show(format: Format, column: Survey) -> Bool {
-  claim if result and format.notation is not :scientific {
-    holds_ends(format, column.ordinary_ends)
-  }
-
-  readings = column.ordinary_ends.map(end => format.reading(end))
-  has_digits = readings.any(reading => reading is :number(rounded) and not rounded.is_zero())
-  not readings.has(:outlier) and (has_digits or not readings.has(:too_small))
+// Whether some value shows as a number that isn't zero, unless they're all zero.
+fn has_digits(format: Format, column: Survey, bands: Bands) -> Bool {
+  column.finest_place is none
+    or bands.outermost_numbers()
+      .any(value => not value.is_zero() and format.reading(value) is :number(_))
 }
 
 // Whether only values that are shown as marks have any use for the last decimal.
@@ -168,5 +195,12 @@ pub spec fn is_fair_to(format: Format, values: [Number]) -> Bool {
     } else {
       not format.overflows(value) or dwarfs_most(value, values)
     }
+  }
+}
+
+// Unless the values are all zero, one that isn't shows as a number at this shared scale.
+spec fn shows_something(format: Format, values: [Number]) -> Bool {
+  (every value in values { value.digits.size == 0 }) or any value in values {
+    value.digits.size > 0 and not format.overflows(value) and not format.vanishes(value)
   }
 }

@@ -99,6 +99,12 @@ test "large values aren't hidden for the sake of a small one that's repeated" {
     == "| <0.1| <0.1| <0.1| <0.1| <0.1| 12.5|830.0| 47.0|  >>>|"
 }
 
+test "a few wild values don't blank out many rows that differ" {
+  ratings = column("1 2 3 4 5 ".repeat(200) + "1e9 2e9 3e9 4e9 5e9 6e9 7e9", 7, [:plain])
+  expect ratings.outliers.size == 7 and ratings.cells[0].text == "      1"
+  expect shown("1 1 1 1e9", 3, [:plain]) == "|  1|  1|  1|>>>|"
+}
+
 test "a column isn't refused because most of its values are too small to show" {
   expect shown("1e-40 1e-40 5", 7, [:prefix]) == "|     <1|     <1|      5|"
   expect shown("0.2 0.2 50", 2, [:plain]) == "|<1|<1|50|"

@@ -10,9 +10,12 @@ pub type Survey {
   pub readonly ordinary_ends: List<Number>,
   // The place of the last significant digit in any value, or none if they're all zero.
   pub readonly finest_place: Int?,
+  // The magnitude of the largest ordinary value, and each greater one that some value has.
+  pub readonly upper_magnitudes: List<Int>,
 }
   claim every end in @ordinary_ends { @ascending.has(end) }
   claim @ordinary_ends.size == if @ascending.size == 0 { 0 } else { 2 }
+  claim @finest_place is not none or every value in @ascending { value.digits.size == 0 }
   claim every value in @ascending {
     lies_between(value, @ordinary_ends) or dwarfs_most(value, @ascending)
   }
@@ -41,13 +44,14 @@ pub fn Survey.of(values: [Number]) -> Survey {
     }
   }
 
-  Survey { ascending, ordinary_ends, finest_place: by_size.map(value => value.exponent).min() }
+  finest_place = by_size.map(value => value.exponent).min()
+  least = largest_magnitude(ordinary_ends)
+  var upper_magnitudes = by_size.map(value => max(value.magnitude(), least))
+  upper_magnitudes.dedup()
+  Survey { ascending, ordinary_ends, finest_place, upper_magnitudes }
 }
 
-// The power of ten of the first digit in the largest value, or 0 if they're all zero.
-pub fn Survey.magnitude(self) -> Int { largest_magnitude(ends(@ascending)) }
-
-// The same, for the largest value that mustn't be set apart.
+// The power of ten of the first digit in the largest ordinary value, or 0 if they're all zero.
 pub fn Survey.ordinary_magnitude(self) -> Int { largest_magnitude(@ordinary_ends) }
 
 // Whether a value may be set apart. Without such a rule, a 10 would be hidden to make room for the
@@ -78,7 +82,7 @@ fn ends(values: [Number]) -> List<Number> {
   values.first_items(1) + values.last_items(1)
 }
 
-fn largest_magnitude(values: [Number]) -> Int {
+pub fn largest_magnitude(values: [Number]) -> Int {
   values.filter(value => not value.is_zero()).map(value => value.magnitude()).max() else 0
 }
 

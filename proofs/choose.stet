@@ -2,14 +2,10 @@
 
 part of choose
 
-// Neither end is set apart, and one of them shows as a number, so zero has room too.
-spec fn holds_ends(format: Format, ends: [Number]) -> Bool {
-  (every end in ends { not format.overflows(end) })
-    and (ends.size == 0 or any end in ends { not format.vanishes(end) })
-}
-
-proof fn holding_the_middle(format: Format, ends: [Number], value: Number) {
-  require holds_ends(format, ends), lies_between(value, ends)
+// Both ends may be marks, so it's the value that's `shown` that leaves room for a zero.
+proof fn holding_the_middle(format: Format, ends: [Number], shown: Number, value: Number) {
+  require every end in ends { not format.overflows(end) }
+  require not format.overflows(shown), not format.vanishes(shown), lies_between(value, ends)
   claim not format.overflows(value)
 
   place = format.scale - format.decimals
@@ -19,12 +15,16 @@ proof fn holding_the_middle(format: Format, ends: [Number], value: Number) {
 }
 
 proof fn holding_the_ordinary(format: Format, column: Survey) {
-  require format.notation is not :scientific, holds_ends(format, column.ordinary_ends)
+  require format.notation is not :scientific, shows_something(format, column.ascending)
+  require every end in column.ordinary_ends { not format.overflows(end) }
   claim is_fair_to(format, column.ascending)
 
+  shown = column.ascending.first_where(
+    value => not format.overflows(value) and not format.vanishes(value)
+  ) else return
   prove every value in column.ascending {
     if lies_between(value, column.ordinary_ends) { not format.overflows(value) }
   } by {
-    holding_the_middle(format, column.ordinary_ends, value)
+    holding_the_middle(format, column.ordinary_ends, shown, value)
   }
 }

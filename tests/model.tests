@@ -83,13 +83,35 @@ fn ordinary_values(values: [i128]) -> List<i128> {
 
 fn Choice.is_allowed(self, values: [i128], ordinary: [i128], cells: [Cell]) -> Bool {
   if @notation is :scientific { return cells.all(cell => cell.kind is :number) }
-  largest = ordinary.map(value => value.abs()).max()
+  var has_digits = false
   for row, value in values {
     if ordinary.has(value) and cells[row].kind is :outlier { return false }
-    if largest == value.abs() and cells[row].kind is :too_small { return false }
+    if value != 0 and cells[row].kind is :number { has_digits = true }
+  }
+
+  has_digits or values.all(value => value == 0)
+}
+
+// The size of the largest value that's shown as a number.
+fn largest_shown(values: [i128], cells: [Cell]) -> i128 {
+  var largest: i128 = 0
+  for row, value in values {
+    if cells[row].kind is :number { largest = max(largest, value.abs()) }
+  }
+
+  largest
+}
+
+fn hides_ordinary(values: [i128], ordinary: [i128], cells: [Cell]) -> Bool {
+  for row, value in values {
+    if value != 0 and ordinary.has(value) and cells[row].kind is :number { return false }
   }
 
   true
+}
+
+fn count_differing_pairs(cells: [Cell]) -> Int {
+  cells.sum(cell => cells.count(other => other.text != cell.text)) / 2
 }
 
 // The cells as a reader sees them who takes ~0 to be of either sign, and so to be like <0.01.
@@ -156,7 +178,12 @@ fn Choice.cost(self, sample: Sample, ordinary: [i128]) -> List<Int>? {
     lost += significant_digits(value) - kept
   }
 
-  largest = ordinary.map(value => value.abs()).max() else 0
+  largest = if hides_ordinary(sample.values, ordinary, cells) {
+    largest_shown(sample.values, cells)
+  } else {
+    ordinary.map(value => value.abs()).max() else 0
+  }
+
   [
     -@told_apart(sample.values, cells),
     -@told_apart(sample.values, blurred(cells)),
@@ -199,8 +226,17 @@ fn all_choices(sample: Sample) -> List<Choice> {
 
 fn best_choice(sample: Sample) -> Choice? {
   ordinary = ordinary_values(sample.values)
-  ranked = all_choices(sample).filter_map(choice => (try choice.cost(sample, ordinary), choice))
-  (try ranked.min_by(entry => entry.0)).1
+  ranked = all_choices(sample)
+    .filter_map(choice => (try choice.cost(sample, ordinary), choice))
+    .sorted_by(entry => entry.0)
+    .map(entry => entry.1)
+
+  best = try ranked.first()
+  usual = ranked.first_where(
+    choice => not hides_ordinary(sample.values, ordinary, choice.cells(sample))
+  ) else return best
+  gain = count_differing_pairs(best.cells(sample)) - count_differing_pairs(usual.cells(sample))
+  if gain > 0 { best } else { usual }
 }
 
 fn check_choice(sample: Sample) {
@@ -223,6 +259,12 @@ test "every column gets the best format" (seed: u64) { check_choice(Sample.new(s
 test "300 fixed large columns get the best format" { check_choice(Sample.large(u64(each(0..300)))) }
 
 test "every large column gets the best format" (seed: u64) { check_choice(Sample.large(seed)) }
+
+test "1,000 fixed layered columns get the best format" {
+  check_choice(Sample.layered(u64(each(0..1000))))
+}
+
+test "every layered column gets the best format" (seed: u64) { check_choice(Sample.layered(seed)) }
 
 // If any format tells every value apart, and hides none but those far beyond the rest, the column
 // is accepted and no two values look alike. This doesn't go by the model's rules for choosing.

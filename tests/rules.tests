@@ -118,21 +118,23 @@ fn check_rules(sample: Sample) {
   }
 }
 
-fn either_size(seed: u64) -> Sample { each(Sample.new(seed), Sample.large(seed)) }
+fn any_sample(seed: u64) -> Sample {
+  each(Sample.new(seed), Sample.large(seed), Sample.layered(seed))
+}
 
 test "5,000 fixed columns never mislead" { check_rules(Sample.new(u64(each(0..5000)))) }
 
 test "1,000 fixed large columns never mislead" { check_rules(Sample.large(u64(each(0..1000)))) }
 
-test "no column misleads" (seed: u64) { check_rules(either_size(seed)) }
+test "no column misleads" (seed: u64) { check_rules(any_sample(seed)) }
 
 test "four characters are always enough for plain or grouped digits" (seed: u64) {
-  sample = Sample { ..either_size(seed), width: 4, notations: [each(:plain, :grouped)] }
+  sample = Sample { ..any_sample(seed), width: 4, notations: [each(:plain, :grouped)] }
   expect sample.fit() is not none
 }
 
 test "the order of the rows doesn't change the format" (seed: u64) {
-  sample = either_size(seed)
+  sample = any_sample(seed)
   expect Sample { ..sample, values: sample.values.reversed() }.fit()?.format == sample.fit()?.format
 }
 
