@@ -116,6 +116,7 @@ internal fn Format.cell(self, value: Number) -> Cell {
   claim result.text.char_count() == @width
   claim if @reading(value) is :number(rounded) { spells(result.text, @note(), rounded) }
   claim @is_true_of(result, @note(), value)
+  claim is_in_notation(result.text, @notation)
   claim (mark_in(result.text) is :about_zero)
     == (result.kind is :too_small and not @has_room_for_bound(value.is_negative))
   claim match @reading(value) {
@@ -161,6 +162,7 @@ internal fn Format.note(self) -> Text? {
 fn Format.too_small_mark(self, value: Number) -> Text {
   proved require @notation is not :scientific and is_under_half(value, @scale - @decimals)
   claim @marks_too_small(result, @note(), value) and result.char_count() <= @width
+  claim is_in_notation(result, @notation)
   claim (mark_in(result) is :about_zero) == not @has_room_for_bound(value.is_negative)
 
   proof leading(
@@ -197,6 +199,7 @@ fn Format.written(self, rounded: Number) -> Text {
   proved require @notation is :scientific or rounded.exponent == @scale - @decimals
   claim spells(result, @note(), rounded) and mark_in(result) is :unmarked
   claim result.starts_with(@numeral(rounded))
+  claim is_in_notation(result, @notation)
   claim numeral_in(result) == @numeral(rounded) and suffix_start(result) == @numeral_size(rounded)
   claim if @suffix_of(rounded).char_count() <= @suffix_width {
     result.char_count() == @numeral_size(rounded) + @suffix_width
@@ -218,7 +221,7 @@ fn Format.suffix_of(self, rounded: Number) -> Text {
 
 // What follows the digits, to say that they're in units of 10^`power`.
 fn suffix(notation: Notation, power: Int) -> Text {
-  claim is_suffix(result)
+  claim is_suffix(result) and is_in_notation(result, notation)
   claim if notation is not :prefix or allows_scale(notation, power) {
     power_of_suffix(result) == some(if notation is :plain | :grouped { 0 } else { power })
   }
@@ -240,6 +243,7 @@ fn Format.numeral(self, rounded: Number) -> Text {
   claim is_numeric(result) and has_digit(result) and count_in(result) == rounded.count()
   claim point_in(result) == result.size - @decimals - Int(@decimals > 0)
   claim decimals_in(result) == @decimals
+  claim is_in_notation(result, @notation)
 
   digits = "0".repeat(@decimals + 1 - rounded.digits.size) + rounded.digits
   point = digits.size - @decimals
@@ -300,6 +304,17 @@ pub spec fn allows_scale(notation: Notation, scale: Int) -> Bool {
     :plain | :grouped | :exponent => true
     :prefix => -30 <= scale <= 30
     :scientific => scale == 0
+  }
+}
+
+// Whether a text has no comma or letter that belongs to another notation.
+pub spec fn is_in_notation(text: [u8], notation: Notation) -> Bool {
+  every byte in text {
+    match byte {
+      ',' => notation is :grouped
+      'e' => notation is :exponent | :scientific
+      else => byte < 'A' or byte == '~' or notation is :prefix
+    }
   }
 }
 

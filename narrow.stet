@@ -46,6 +46,9 @@ pub fn fit(values: [Unbounded], width: Int, notations: [Notation]) -> Column fai
   }
 
   claim if succeeds { notations.has(result.format.notation) }
+  claim if succeeds {
+    every cell in result.cells { cells.is_in_notation(cell.text, result.format.notation) }
+  }
 
   claim if succeeds {
     every value in values { Number.of(value).stands_for(value) }

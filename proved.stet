@@ -5,7 +5,7 @@ part proofs/order
 import decimal { Unbounded }
 import ./cells { Format, Notation, Reading }
 import ./narrow
-import ./reader { looks_smaller, mark_in, rank }
+import ./reader { Figure, looks_smaller, mark_in, rank }
 import ./number { Number, rounds_to, size_bounds }
 
 // In a column that `fit` returns, a larger value's text never reads as smaller than a lesser one's.

@@ -101,6 +101,14 @@ proof fn ranking(format: Format, value: Number) {
   claim (mark_in(format.cell(value).text) is :unmarked) == (reading is :number(_))
 }
 
+proof fn figures_keep_order(low: Number, high: Number) {
+  require is_at_most(low, high)
+  claim not Figure { count: high.count(), place: high.exponent }.is_below(Figure {
+    count: low.count(),
+    place: low.exponent,
+  })
+}
+
 proof fn text_keeps_order(format: Format, lesser: Number, larger: Number) {
   require is_at_most(lesser, larger), format.note() returns _
   require format.cell(lesser) returns _, format.cell(larger) returns _
@@ -110,6 +118,10 @@ proof fn text_keeps_order(format: Format, lesser: Number, larger: Number) {
   ranking(format, lesser)
   ranking(format, larger)
   numbers_keep_order(format, lesser, larger)
+  if format.reading(lesser) is :number(low) and format.reading(larger) is :number(high) {
+    figures_keep_order(low, high)
+  }
+
   if format.notation is not :scientific { marks_keep_order(format, lesser, larger) }
 }
 
