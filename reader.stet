@@ -38,7 +38,7 @@ pub spec fn mark_in(text: [u8]) -> Mark {
     (false, false, false, true) => :unmarked
     (true, false, false, true) => :under
     (false, true, false, true) => :over
-    (false, false, true, _) => :about_zero
+    (false, false, true, _) if not text.any(byte => '1' <= byte <= '9') => :about_zero
     (true, false, false, false) => :far_below
     (false, true, false, false) => :far_above
     else => :garbled
