@@ -40,6 +40,8 @@ pub Problem is Shown {
 // Formats the values as cells of exactly `width` characters. List the notations that you like best
 // first, since that decides between formats that show the values equally well.
 pub fn fit(values: [Unbounded], width: Int, notations: [Notation]) -> Column fails Problem {
+  claim (fails :no_notations) == notations.is_empty()
+
   claim if succeeds { result.cells.size == values.size }
   claim if succeeds {
     every cell in result.cells { cell.text.char_count() == width }
@@ -94,6 +96,13 @@ pub fn fit(values: [Unbounded], width: Int, notations: [Notation]) -> Column fai
   claim if succeeds {
     every outlier in result.outliers {
       outlier.index < values.size and outlier.value == values[outlier.index]
+    }
+  }
+
+  // They come back once each, in the order of their rows.
+  claim if succeeds {
+    every at in 1..result.outliers.size {
+      result.outliers[at - 1].index < result.outliers[at].index
     }
   }
 

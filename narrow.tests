@@ -32,6 +32,11 @@ test "the first notation wins, unless a later one preserves more differences" {
   expect shown("1234567 1234568", 7, [:grouped, :plain]) == "|1234567|1234568|"
 }
 
+test "a notation may be listed more than once" {
+  notations: List<Notation> = [:prefix, :prefix]
+  expect shown("1200 3400", 4, notations + Notation.all) == "|1.2k|3.4k|"
+}
+
 test "rounding that adds a digit costs a decimal, or moves to the next scale" {
   expect shown("99.94 12.34", 4, [:plain]) == "|99.9|12.3|"
   expect shown("99.96 12.34", 4, [:plain]) == "| 100|  12|"
