@@ -72,7 +72,7 @@ These are proved for every column that `fit` returns. They're about the text of 
 - A value that isn't zero never shows as zero. It's marked as too small exactly when it would round to zero. A bound such as `<0.01` is true of it, at the column's scale.
 - A larger value never reads as smaller than a lesser one, marks included (proved.stet). Here `~0` counts as level with zero.
 - A value is only set apart if it doesn't fit in the chosen format, and is more than ten times the size of over half of the nonzero values. Its mark points the way of its sign, and its exact value is handed back once, in the order of the rows.
-- Scientific notation never has marks.
+- Unless the values are all zero, at least one that isn't shows as a number. Scientific notation never has marks.
 
 Where the proofs stop:
 - They start from what std says of an `Unbounded`: its sign, the digits that it prints, and its `size()`. That those agree with the number that you made is only tested.

@@ -188,7 +188,9 @@ fn has_idle_decimal(format: Format, bands: Bands) -> Bool {
 }
 
 // Only a value that dwarfs most of the others is set apart, and scientific notation marks none.
+// No format marks them all.
 pub spec fn is_fair_to(format: Format, values: [Number]) -> Bool {
+  if format.notation is not :scientific and not shows_something(format, values) { return false }
   every value in values {
     if format.notation is :scientific {
       format.reading(value) returns _ and format.reading(value) is :number(_)

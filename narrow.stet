@@ -86,6 +86,13 @@ pub fn fit(values: [Unbounded], width: Int, notations: [Notation]) -> Column fai
     every cell in result.cells { cell.kind is :number }
   }
 
+  // A column is never reduced to marks and zeros.
+  claim if succeeds and any value in values { Number.of(value).digits.size > 0 } {
+    any index, cell in result.cells {
+      cell.kind is :number and Number.of(values[index]).digits.size > 0
+    }
+  }
+
   // No value is hidden without being handed back.
   claim if succeeds {
     every index, cell in result.cells {
