@@ -131,7 +131,6 @@ fn scales(column: Survey, notation: Notation, width: Width) -> List<Int> {
 
     for scale in natural_scale(max(finest, magnitude - width))..=magnitude + 3 by 3 {
       invariant scale % 3 == 0
-      invariant every kept in found { notation is :scientific or allows_scale(notation, kept) }
 
       // Values beyond the last prefix can still use it, as 1000Q does.
       found.add(

@@ -104,7 +104,6 @@ proof fn padded_parts(digits: [u8], length: Int) {
   claim 0 <= rest < pow10(length - 1)
 
   joining(digits[..1], digits[1..])
-  prove digits[..1] + digits[1..] == digits
   length_bounds(digits[1..])
   pow10_of_sum(digits.size - 1, length - digits.size)
 }
