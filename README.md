@@ -63,11 +63,11 @@ Each line only breaks a tie in the ones above it.
 
 There's one exception. If the winner marks every nonzero ordinary value as too small, it also has to have more pairs of rows whose cells differ than the best format that doesn't, or that one is used. So seven wild values don't blank out a thousand ratings from 1 to 5.
 
-With a width of 7 and every notation, 100 rows take about 0.2 ms, and a million about 3 s. Tiny values of both signs can add half as much again, since more formats have to be compared. Where the values could fill a much greater width, the time grows with its square or more.
+With a width of 7 and every notation, 100 rows take about 0.2 ms, and a million about 3 s. Tiny values of both signs can add half as much again, since more formats have to be compared. Where the values could fill a much greater width, the time grows with about its square or cube. A thousand floats spread from 1e-300 to 1e300 take about 4 ms in a width of 7, 0.2 s in 80, and 4 s in 320.
 
 ## What's proved, and what's only tested
 These are proved for every column that `fit` returns. They're about the text of the cells and the note, read as reader.stet says, which shares nothing with the code that writes them.
-- There's a cell for each value, exactly as many characters long as the width. They all come from one format, in a permitted notation.
+- There's a cell for each value, exactly as many characters long as the width. They all come from one format, in a permitted notation, and have no comma, prefix or exponent that belongs to another.
 - A number, with its prefix or exponent and the note applied, is its value rounded to the last digit shown. The numbers all have the same count of decimals, and their points line up.
 - A value that isn't zero never shows as zero. It's marked as too small exactly when it would round to zero. A bound such as `<0.01` is true of it, at the column's scale.
 - A larger value never reads as smaller than a lesser one, marks included (proved.stet). Here `~0` counts as level with zero.
@@ -80,7 +80,7 @@ Where the proofs stop:
 - They don't say which format is chosen.
 
 These are only tested:
-- That no other permitted format tells more values apart, and the rest of how the format is chosen. So is that a value is only set apart when that helps.
+- How the format is chosen, which decides whether a value is set apart. So is that no two values look alike if some format tells them all apart.
 - Where the commas go, that a bound lines up with the numbers, and that `~0` is only used when the bound doesn't fit.
 - That `fit` fails only when no format will do, and doesn't panic. A width too great for the cells to fit in memory will panic.
 

@@ -75,7 +75,7 @@ pub fn fit(values: [Unbounded], width: Int, notations: [Notation]) -> Column fai
     result.format.note() returns _ and result.note == result.format.note()
   }
 
-  // Only a value that's far beyond the rest is set apart, and scientific notation has no marks.
+  // Only a value that's far beyond most is set apart, and scientific notation has no marks.
   claim if succeeds {
     every index, cell in result.cells {
       cell.kind is not :outlier or dwarfs_most(Number.of(values[index]), exact_numbers(values))
