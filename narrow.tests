@@ -110,6 +110,20 @@ test "a few wild values don't blank out many rows that differ" {
   expect shown("1 1 1 1e9", 3, [:plain]) == "|  1|  1|  1|>>>|"
 }
 
+test "a few wild values don't blank out many rows of one value" {
+  prices = "9.99 ".repeat(200) + "2147483647 4294967295"
+  expect shown(prices, 7, [:grouped]) == "|   9.99".repeat(200) + "|    >>>|    >>>|"
+  expect column(prices, 7, [:grouped]).outliers == [
+    Outlier { index: 200, value: exact("2147483647") },
+    Outlier { index: 201, value: exact("4294967295") },
+  ]
+}
+
+test "a few wild values don't blank out all but the largest ordinary value" {
+  expect shown("1 ".repeat(200) + "9 2147483 4294967", 7, [:grouped])
+    == "|      1".repeat(200) + "|      9|    >>>|    >>>|"
+}
+
 test "a column isn't refused because most of its values are too small to show" {
   expect shown("1e-40 1e-40 5", 7, [:prefix]) == "|     <1|     <1|      5|"
   expect shown("0.2 0.2 50", 2, [:plain]) == "|<1|<1|50|"
