@@ -295,3 +295,31 @@ test "1,000 fixed columns lose no difference where a format keeps them all" {
 test "no column loses a difference where a format keeps them all" (seed: u64) {
   check_no_needless_loss(each(Sample.new(seed), Sample.layered(seed)))
 }
+
+// A column is accepted if any format will do. If one of those shows a quarter of the nonzero rows
+// as numbers, so does the column. This doesn't go by the model's rules for choosing either.
+fn check_not_blanked_out(sample: Sample) {
+  ordinary = ordinary_values(sample.values)
+  possible = all_choices(sample).filter_map(choice => {
+    cells = choice.cells(sample)
+    if choice.is_allowed(sample.values, ordinary, cells) { count_marks(cells) } else { none }
+  })
+
+  fitted = sample.fit()
+  expect (fitted is none) == possible.is_empty()
+
+  most_marks = 3 * sample.values.count(value => value != 0) / 4
+  if fitted is some(column) and possible.any(marks => marks <= most_marks) {
+    expect count_marks(column.cells) <= most_marks
+  }
+}
+
+fn count_marks(cells: [Cell]) -> Int { cells.count(cell => cell.kind is not :number) }
+
+test "1,000 fixed columns show a quarter of their nonzero rows where a format can" {
+  check_not_blanked_out(Sample.lopsided(u64(each(0..1000))))
+}
+
+test "every column shows a quarter of its nonzero rows where a format can" (seed: u64) {
+  check_not_blanked_out(each(Sample.new(seed), Sample.layered(seed), Sample.lopsided(seed)))
+}

@@ -119,7 +119,7 @@ fn check_rules(sample: Sample) {
 }
 
 fn any_sample(seed: u64) -> Sample {
-  each(Sample.new(seed), Sample.large(seed), Sample.layered(seed))
+  each(Sample.new(seed), Sample.large(seed), Sample.layered(seed), Sample.lopsided(seed))
 }
 
 test "5,000 fixed columns never mislead" { check_rules(Sample.new(u64(each(0..5000)))) }

@@ -96,6 +96,29 @@ pub fn Sample.layered(seed: u64) -> Sample {
   Sample { values, unit: -rng.below(50), width: 1 + rng.below(9), notations }
 }
 
+// Up to 30 rows of much the same value, with a few strays that are near it or far to either side.
+// The strays are often about a quarter of the nonzero rows, and half of the columns have zeros too.
+pub fn Sample.lopsided(seed: u64) -> Sample {
+  var rng = random.new(seed)
+  least = 1 + rng.below(10.pow(rng.below(4)))
+  spread = 1 + rng.below(3)
+  power = 6 + rng.below(3)
+  reach = 1 + rng.below(14)
+  negatives_in_three = rng.below(4)
+
+  var sizes = List<i128>()
+  for _ in 0..1 + rng.below(30) { sizes.push((least + rng.below(spread)) * ten_to(power)) }
+  for _ in 0..1 + rng.below(10) {
+    distances = [-6, 0, rng.below(reach), reach, reach]
+    sizes.push(least * (1 + rng.below(12)) * ten_to(power + distances[rng.below(distances.size)]))
+  }
+
+  if rng.below(2) == 0 { sizes.grow_by(1 + rng.below(20), 0) }
+  values = sizes.map(size => if rng.below(3) < negatives_in_three { -size } else { size })
+  notations = some_notations(edit rng, at_most: 2)
+  Sample { values, unit: -rng.below(50), width: 1 + rng.below(9), notations }
+}
+
 fn some_notations(edit rng: random.Rng, at_most: Int) -> List<Notation> {
   var notations: List<Notation> = Notation.all
   rng.shuffle(edit notations)
