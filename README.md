@@ -51,7 +51,9 @@ There's one cell for each value, in the same order, padded to exactly the width.
 A value can only be set apart if it's more than ten times the median size of the nonzero values. All the others are *ordinary*, and have to fit or be marked as too small. At least one nonzero value has to show as a number, if there are any. If no permitted format manages that, `fit` fails with `:too_narrow`. Four characters are always enough for `:plain` or `:grouped`. An empty list of notations fails with `:no_notations`.
 
 ## How the format is chosen
-Each line only breaks a tie in the ones above it.
+A format is *sparse* if fewer than a quarter of the nonzero rows show as numbers in it. Every such row counts, repeated or not. Of the permitted formats that will do, the sparse ones are left out, unless they're all sparse. So two corrupt rows don't blank out 200 prices of 9.99.
+
+The formats that remain are compared as follows. Each line only breaks a tie in the ones above it.
 
 1. The most values that can all be told apart. A difference doesn't count if one more decimal would hide it, so 1.4999999 and 1.5000001 aren't shown as 1 and 2 where 1.500 fits. Two cells of `~0` are alike, whatever their signs. Between equal counts, `>-0.01` beside `<0.01` beats `~0` beside it.
 2. The fewest outliers, and then the fewest values that are too small.
@@ -61,7 +63,7 @@ Each line only breaks a tie in the ones above it.
 6. The fewest digits lost.
 7. The scale nearest to the one that gives the largest ordinary value one to three digits before the point, or the largest value shown if that one is too small. Then the fewest decimals, and then the lower scale.
 
-There's one exception. If the winner marks every nonzero ordinary value as too small, it also has to have more pairs of rows whose cells differ than the best format that doesn't, or that one is used. So seven wild values don't blank out a thousand ratings from 1 to 5.
+There's one exception. If the winner marks every nonzero ordinary value as too small, it also has to have more pairs of rows whose cells differ than the best remaining format that doesn't, or that one is used. So in a width of 7, the values 5, 5 and 1e9 show as `5`, `5` and `>>>` under `:grouped`.
 
 With a width of 7 and every notation, 100 rows take about 0.2 ms, and a million about 3 s. Tiny values of both signs can add half as much again, since more formats have to be compared. Where the values could fill a much greater width, the time grows with about its square or cube. A thousand floats spread from 1e-300 to 1e300 take about 4 ms in a width of 7, 0.2 s in 80, and 4 s in 320.
 
@@ -80,7 +82,7 @@ Where the proofs stop:
 - They don't say which format is chosen.
 
 These are only tested:
-- How the format is chosen, which decides whether a value is set apart. So is that no two values look alike if some format tells them all apart.
+- How the format is chosen, which decides whether a value is set apart. So is that a quarter of the nonzero rows show as numbers if they can, and that no two values look alike if some remaining format tells them all apart.
 - Where the commas go, that a bound lines up with the numbers, and that `~0` is only used when the bound doesn't fit.
 - That `fit` fails only when no format will do, and doesn't panic. A width too great for the cells to fit in memory will panic.
 

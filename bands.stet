@@ -39,6 +39,12 @@ pub fn Bands.count_outliers(self) -> Int { @far_below.size + @far_above.size }
 
 pub fn Bands.count_too_small(self) -> Int { @tiny_negative.size + @tiny_positive.size }
 
+// Whether fewer than a quarter of the nonzero rows show as numbers.
+pub fn Bands.is_sparse(self) -> Bool {
+  numbers = @negative.size + @positive.size
+  4 * numbers < numbers + @count_outliers() + @count_too_small()
+}
+
 // If there are too-small values on both sides of zero, how many of the two sides are marked ~0.
 pub fn Bands.count_signless_marks(self, format: Format) -> Int {
   if @tiny_negative.is_empty() or @tiny_positive.is_empty() { return 0 }

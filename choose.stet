@@ -10,6 +10,7 @@ import ./survey { Survey, dwarfs_most, largest_magnitude, lies_between }
 
 // The format with the least cost wins. Each field only breaks a tie in the ones above it.
 type Cost {
+  is_sparse: Bool,
   not_told_apart: Int,
   not_clearly_apart: Int,
   outliers: Int,
@@ -42,12 +43,14 @@ pub fn best_format(values: [Number], width: Width, notations: [Notation]) -> For
     }
   }
 
-  best = (try ranked.min_by(((cost, _)) => cost)).1
+  (least, best) = try ranked.min_by(((cost, _)) => cost)
   if not hides_ordinary(best, column) { return best }
 
-  // A cost counts a repeated value once. By that alone, six wild values would be worth more than a
-  // thousand ratings from 1 to 5.
-  ranked.retain(((_, format)) => not hides_ordinary(format, column))
+  // A cost prefers any number of values that are too small to one outlier. By that alone, 5, 5 and
+  // 1e9 would show as <1, <1 and 1.
+  ranked.retain(
+    ((cost, format)) => cost.is_sparse == least.is_sparse and not hides_ordinary(format, column)
+  )
   rival = (ranked.min_by(((cost, _)) => cost) else return best).1
   if count_alike_pairs(best, values) < count_alike_pairs(rival, values) { best } else { rival }
 }
@@ -76,6 +79,7 @@ fn Cost.of(format: Format, column: Survey, preference: Int) -> Cost {
   }
 
   Cost {
+    is_sparse: score.is_sparse,
     not_told_apart: column.ascending.size - score.told_apart,
     not_clearly_apart: column.ascending.size - score.clearly_apart,
     outliers: score.outliers,

@@ -124,6 +124,31 @@ test "a few wild values don't blank out all but the largest ordinary value" {
     == "|      1".repeat(200) + "|      9|    >>>|    >>>|"
 }
 
+test "a format has to show a quarter of the nonzero rows, and zeros count on neither side" {
+  zeros = each(0, 20)
+  rest = "0 ".repeat(zeros) + "1e9 2e9"
+  expect shown("0.5 ".repeat(6) + rest, 7, [:grouped])
+    == "|     <1".repeat(6) + "|      0".repeat(zeros) + "|      1|      2|in billions"
+  expect shown("0.5 ".repeat(7) + rest, 7, [:grouped])
+    == "|    0.5".repeat(7) + "|    0.0".repeat(zeros) + "|    >>>|    >>>|"
+}
+
+test "a sparse format is only used if those of every permitted notation are sparse" {
+  values = "1e-40 ".repeat(9) + "5 6"
+  expect shown(values, 7, [:prefix]) == "|     <1".repeat(9) + "|      5|      6|"
+  expect shown(values, 7, [:prefix, :exponent]) == "|100e-42".repeat(9) + "|    >>>|    >>>|"
+}
+
+test "a format that isn't sparse still has to make more pairs differ, to hide the ordinary values" {
+  expect shown("5 5 1e9", 7, [:grouped]) == "|      5|      5|    >>>|"
+}
+
+test "a sparse format is no rival to one that hides the ordinary values" {
+  // More pairs would differ with 9e-35 shown as 0.0001q, and all the others marked.
+  expect shown("1e-35 ".repeat(7) + "9e-35 5 5 5", 7, [:prefix])
+    == "|     <1".repeat(8) + "|      5|      5|      5|"
+}
+
 test "a column isn't refused because most of its values are too small to show" {
   expect shown("1e-40 1e-40 5", 7, [:prefix]) == "|     <1|     <1|      5|"
   expect shown("0.2 0.2 50", 2, [:plain]) == "|<1|<1|50|"

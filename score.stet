@@ -9,6 +9,7 @@ const enough_digits = 3
 
 // What a format does to a column's rows.
 pub data Score {
+  is_sparse: Bool = false,
   told_apart: Int = 0,  // The size of the largest set of rows that can all be told apart.
   // The same, for a reader who takes ~0 to be of either sign, and so can't tell it from <0.01.
   clearly_apart: Int = 0,
@@ -28,7 +29,12 @@ pub fn Score.of(format: Format, values: [Number]) -> Score {
 }
 
 fn tally(format: Format, bands: Bands, are_tiny_values_alike: Bool) -> Score {
-  var score = Score { outliers: bands.count_outliers(), too_small: bands.count_too_small() }
+  var score = Score {
+    is_sparse: bands.is_sparse(),
+    outliers: bands.count_outliers(),
+    too_small: bands.count_too_small(),
+  }
+
   var last_counted: Row? = none, has_counted_tiny = false
 
   // One row stands for a band whose cells are all alike. Of the tiny values, the one nearest to

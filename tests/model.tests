@@ -162,10 +162,8 @@ fn find_match(
 }
 
 // The criteria in README.md, in order. Less is better.
-fn Choice.cost(self, sample: Sample, ordinary: [i128]) -> List<Int>? {
+fn Choice.cost(self, sample: Sample, ordinary: [i128]) -> List<Int> {
   cells = @cells(sample)
-  if not @is_allowed(sample.values, ordinary, cells) { return none }
-
   var rough = 0, lost = 0
   for row, value in sample.values {
     var kept = 0
@@ -224,10 +222,24 @@ fn all_choices(sample: Sample) -> List<Choice> {
   choices
 }
 
+fn is_sparse(values: [i128], cells: [Cell]) -> Bool {
+  zeros = values.count(value => value == 0)
+  4 * (cells.count(cell => cell.kind is :number) - zeros) < values.size - zeros
+}
+
+// The formats that will do, without the sparse ones unless they're all sparse.
+fn remaining_choices(sample: Sample) -> List<Choice> {
+  ordinary = ordinary_values(sample.values)
+  allowed = all_choices(sample)
+    .filter(choice => choice.is_allowed(sample.values, ordinary, choice.cells(sample)))
+  dense = allowed.filter(choice => not is_sparse(sample.values, choice.cells(sample)))
+  if dense.is_empty() { allowed } else { dense }
+}
+
 fn best_choice(sample: Sample) -> Choice? {
   ordinary = ordinary_values(sample.values)
-  ranked = all_choices(sample)
-    .filter_map(choice => (try choice.cost(sample, ordinary), choice))
+  ranked = remaining_choices(sample)
+    .map(choice => (choice.cost(sample, ordinary), choice))
     .sorted_by(entry => entry.0)
     .map(entry => entry.1)
 
@@ -266,8 +278,17 @@ test "1,000 fixed layered columns get the best format" {
 
 test "every layered column gets the best format" (seed: u64) { check_choice(Sample.layered(seed)) }
 
+test "1,000 fixed lopsided columns get the best format" {
+  check_choice(Sample.lopsided(u64(each(0..1000))))
+}
+
+test "every lopsided column gets the best format" (seed: u64) {
+  check_choice(Sample.lopsided(seed))
+}
+
 // If any format tells every value apart, and hides none but those far beyond the rest, the column
-// is accepted and no two values look alike. This doesn't go by the model's rules for choosing.
+// is accepted. No two values look alike, unless that format is sparse and the column's isn't. This
+// doesn't go by the model's rules for choosing.
 fn check_no_needless_loss(sample: Sample) {
   ordinary = ordinary_values(sample.values)
   different = Set.of(sample.values).size
@@ -281,8 +302,9 @@ fn check_no_needless_loss(sample: Sample) {
     }
 
     if has_digits and is_fair and choice.told_apart(sample.values, cells) == different {
-      expect sample.fit().map(column => Set.of(column.cells.map(cell => cell.text)).size)
-        == different
+      column = sample.fit() else panic("a column that some format suits is accepted")
+      if is_sparse(sample.values, cells) and not is_sparse(sample.values, column.cells) { continue }
+      expect Set.of(column.cells.map(cell => cell.text)).size == different
       return
     }
   }
@@ -293,7 +315,7 @@ test "1,000 fixed columns lose no difference where a format keeps them all" {
 }
 
 test "no column loses a difference where a format keeps them all" (seed: u64) {
-  check_no_needless_loss(each(Sample.new(seed), Sample.layered(seed)))
+  check_no_needless_loss(each(Sample.new(seed), Sample.layered(seed), Sample.lopsided(seed)))
 }
 
 // A column is accepted if any format will do. If one of those shows a quarter of the nonzero rows
