@@ -1,11 +1,7 @@
 # Notes
 
 ## Open questions about the spec
-- **May a prefix or an exponent differ from cell to cell?** The spec asks for one scale, so `:prefix` and `:exponent` share theirs. But it also speaks of fractions to billions in seven characters, which no one scale can hold. So a caller may also permit `:scientific`, where each cell has its own exponent. A column never mixes k and M.
-- **What is an outlier, and how is it set apart?** Here it's a value more than ten times the median size that doesn't fit the chosen format. Its cell has no digits, since "4.2G" under "in thousands" would be misread. In a long-tailed column this can hide many of the largest values, though always fewer than half. It needn't be far from its neighbor: in a width of 4, the values 1.1, 1.2, 1.3, 1.4, 99.9 and 100 show 99.9 and hide 100. The alternative is to ask for a gap below an outlier, which would tell fewer values apart.
-- **Does every visible difference count as preserved?** Here one that's an accident of rounding doesn't, or the package would drop decimals to show 1.4999999 and 1.5000001 as 1 and 2. So rule 6 doesn't count a difference that one more decimal would hide. The price is that in a width of 4, the values 1.46, 1.54, 3 and 5000 hide 5000, though 1, 2, 3 and 5000 would all differ.
-- **Is `~0` told apart from `<0.01`?** A negative bound is one character longer, so a column can have both. Their text differs, but `~0` has no sign. Here rule 6 holds on either answer: the format has the most cells that differ, and then the most that differ if those two count as one. So a decimal may be given up to show `>-0.1` and `<0.1`, or a value set apart: in a width of 4, the values 1100, 1200, 1300, 45000 and ±1e-9 hide 45000 for that alone. If the answer is yes, it would be shown.
-- **Should scientific notation have marks?** Here it's only used if every value fits in it, so with no other notation, 1, 2, 3 and 1e-100 are refused in a width of 5. The alternative is to mark a value whose exponent is too long.
+None.
 
 ## Rules that must always hold
 1. No cell is wider than the width that I asked for, and the decimal points line up.
@@ -20,6 +16,11 @@
 
 ## Other rules
 - A shared scale is a power of 1,000.
+- `:prefix` and `:exponent` share one prefix or exponent down the column, so it never mixes k and M.
+- An outlier is more than ten times the median size, and has no digits in its cell. It needs no gap below it: in a width of 4, the values 1.1, 1.2, 1.3, 1.4, 99.9 and 100 show 99.9 and hide 100.
+- In rule 6, a difference that one more decimal would hide doesn't count. So in a width of 4, the values 1.46, 1.54, 3 and 5000 hide 5000, though 1, 2, 3 and 5000 would all differ.
+- In rule 6, `~0` is told apart from a bound such as `<0.1`, and two cells of `~0` are alike. A bound is written wherever it fits in the chosen format.
+- Scientific notation has no marks. It's only used if every value fits in it, so with no other notation, 1, 2, 3 and 1e-100 are refused in a width of 5.
 - Notes are in English, from "in trillionths" to "in trillions". Beyond those they read "in units of 1e15".
 - The point is always `.` and the group separator `,`. A positive number has no sign, and a fraction keeps its leading 0.
 - Prefixes run from q to Q. Micro is µ (U+00B5), the only character that isn't ASCII. Widths count characters, not bytes.
