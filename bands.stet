@@ -45,8 +45,8 @@ pub fn Bands.is_sparse(self) -> Bool {
   4 * numbers < numbers + @count_outliers() + @count_too_small()
 }
 
-// If there are too-small values on both sides of zero, how many of the two sides are marked ~0.
-pub fn Bands.count_signless_marks(self, format: Format) -> Int {
-  if @tiny_negative.is_empty() or @tiny_positive.is_empty() { return 0 }
-  [true, false].count(is_negative => not format.has_room_for_bound(is_negative))
+// Whether there are too-small values on both sides of zero, and they're all marked ~0.
+pub fn Bands.merges_signs(self, format: Format) -> Bool {
+  if @tiny_negative.is_empty() or @tiny_positive.is_empty() { return false }
+  [true, false].all(is_negative => not format.has_room_for_bound(is_negative))
 }

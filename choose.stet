@@ -12,7 +12,6 @@ import ./survey { Survey, dwarfs_most, largest_magnitude, lies_between }
 type Cost {
   is_sparse: Bool,
   not_told_apart: Int,
-  not_clearly_apart: Int,
   outliers: Int,
   too_small: Int,
   rough: Int,
@@ -81,7 +80,6 @@ fn Cost.of(format: Format, column: Survey, preference: Int) -> Cost {
   Cost {
     is_sparse: score.is_sparse,
     not_told_apart: column.ascending.size - score.told_apart,
-    not_clearly_apart: column.ascending.size - score.clearly_apart,
     outliers: score.outliers,
     too_small: score.too_small,
     rough: score.rough,
@@ -147,7 +145,8 @@ fn scales(column: Survey, notation: Notation, width: Width) -> List<Int> {
 }
 
 // The precisions that could win in one notation and scale. More decimals never cost more, unless
-// they crowd out a value or the sign of a mark, so this keeps only the finest for each such loss.
+// they crowd out a value or make tiny values of both signs alike, so this keeps only the finest for
+// each such loss.
 fn precisions(column: Survey, base: Format) -> List<Format> {
   proved require base.notation is not :scientific
   claim every format in result { is_fair_to(format, column.ascending) }
@@ -155,21 +154,21 @@ fn precisions(column: Survey, base: Format) -> List<Format> {
     format.width == base.width and format.notation == base.notation
   }
 
-  var found = List<Format>(), least_loss = (column.ascending.size + 1, 0)
+  var found = List<Format>(), least_loss = (column.ascending.size + 1, false)
   exact = base.scale - (column.finest_place else base.scale)
   for decimals in reverse 0..=exact.clamp(0, base.width) {
     format = base.with_decimals(decimals)
     if column.ordinary_ends.any(end => format.reading(end) is :outlier) { continue }
     bands = Bands.of(format, column.ascending)
     if not has_digits(format, column, bands) or has_idle_decimal(format, bands) { continue }
-    loss = (bands.count_outliers(), bands.count_signless_marks(format))
+    loss = (bands.count_outliers(), bands.merges_signs(format))
     if loss < least_loss {
       proof holding_the_ordinary(format, column)
       found.push(format)
       least_loss = loss
     }
 
-    if loss == (0, 0) { break }
+    if loss == (0, false) { break }
   }
 
   found

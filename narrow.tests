@@ -52,11 +52,17 @@ test "a tiny value is told apart from zero, and adds no decimals to the others" 
   expect shown("0 1e-9 -1e-9 2.5 7 8", 5, [:plain]) == "|  0.0| <0.1|>-0.1|  2.5|  7.0|  8.0|"
 }
 
-test "decimals make way for the signs of tiny values, unless they tell as many values apart" {
+test "decimals make way for tiny values to differ by sign, unless they tell as many values apart" {
   expect shown("1234567 2500000 3500000 3 -2", 7, [:grouped])
-    == "|1,234.6|2,500.0|3,500.0|   <0.1|  >-0.1|in thousands"
+    == "| 1.2346| 2.5000| 3.5000|<0.0001|     ~0|in millions"
   expect shown("11.1 11.2 11.3 1e-9 -1e-9", 4, [:plain]) == "|11.1|11.2|11.3|<0.1|  ~0|"
   expect shown("1.1 1.2 1.3 1e-9 -1e-9", 3, [:plain]) == "|1.1|1.2|1.3| ~0| ~0|"
+}
+
+test "~0 is told apart from a bound, so nothing is given up to show its sign" {
+  expect shown("1100 1200 1300 45000 1e-9 -1e-9", 4, [:plain])
+    == "| 1.1| 1.2| 1.3|45.0|<0.1|  ~0|in thousands"
+  expect shown("1.5 2.5 3.5 1e-9 -1e-9", 4, [:plain]) == "| 1.5| 2.5| 3.5|<0.1|  ~0|"
 }
 
 test "a column may be empty, or all zeros" {

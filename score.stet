@@ -11,24 +11,15 @@ const enough_digits = 3
 pub data Score {
   is_sparse: Bool = false,
   told_apart: Int = 0,  // The size of the largest set of rows that can all be told apart.
-  // The same, for a reader who takes ~0 to be of either sign, and so can't tell it from <0.01.
-  clearly_apart: Int = 0,
   outliers: Int = 0,
   too_small: Int = 0,
   rough: Int = 0,
   digits_kept: Int = 0,  // Significant digits that aren't rounded away, over all rows.
 }
 
-// The values are in ascending order.
-pub fn Score.of(format: Format, values: [Number]) -> Score {
-  bands = Bands.of(format, values)
-  signless = bands.count_signless_marks(format)
-  score = tally(format, bands, are_tiny_values_alike: signless == 2)
-  stricter = if signless == 1 { tally(format, bands, are_tiny_values_alike: true) } else { score }
-  Score { ..score, clearly_apart: stricter.told_apart }
-}
-
-fn tally(format: Format, bands: Bands, are_tiny_values_alike: Bool) -> Score {
+pub fn Score.of(format: Format, ascending: [Number]) -> Score {
+  bands = Bands.of(format, ascending)
+  are_tiny_values_alike = bands.merges_signs(format)
   var score = Score {
     is_sparse: bands.is_sparse(),
     outliers: bands.count_outliers(),

@@ -11,12 +11,8 @@ test "each mark is told apart from zero and from the other marks" {
 
 test "marks with no room for a sign count once, even with a zero between them" {
   values = "-1e-9 0 1e-9".words().map(number_of)
-  counts = [5, 4, 3].map(width => {
-    found = Score.of(Format.new(:plain, scale: 0, decimals: 1, width), values)
-    (found.told_apart, found.clearly_apart)
-  })
-
-  expect counts == [(3, 3), (3, 2), (2, 2)]
+  formats = [5, 4, 3].map(width => Format.new(:plain, scale: 0, decimals: 1, width))
+  expect formats.map(format => Score.of(format, values).told_apart) == [3, 3, 2]
 }
 
 test "close values count once for each step that they cover" {
@@ -25,17 +21,11 @@ test "close values count once for each step that they cover" {
 }
 
 test "each kind of loss is counted" {
-  expect score("0.012 1.5 2.34 56.78 123456") == Score {
-    told_apart: 5,
-    clearly_apart: 5,
-    outliers: 1,
-    too_small: 1,
-    rough: 1,
-    digits_kept: 7,
-  }
+  expect score("0.012 1.5 2.34 56.78 123456")
+    == Score { told_apart: 5, outliers: 1, too_small: 1, rough: 1, digits_kept: 7 }
 }
 
 test "zero loses nothing at any scale" {
   millions = Format.new(:plain, scale: 6, decimals: 0, width: 5)
-  expect Score.of(millions, [number_of("0")]) == Score { told_apart: 1, clearly_apart: 1 }
+  expect Score.of(millions, [number_of("0")]) == Score { told_apart: 1 }
 }

@@ -114,12 +114,6 @@ fn count_differing_pairs(cells: [Cell]) -> Int {
   cells.sum(cell => cells.count(other => other.text != cell.text)) / 2
 }
 
-// The cells as a reader sees them who takes ~0 to be of either sign, and so to be like <0.01.
-fn blurred(cells: [Cell]) -> List<Cell> {
-  signless = cells.first_where(cell => cell.text.contains("~")) else return copy cells
-  cells.map(cell => if cell.kind is :too_small { signless } else { cell })
-}
-
 // The most rows that differ from each other both in their text and with one more decimal. Each row
 // joins a text to such a closer look, so that's the largest matching of the one to the other.
 fn Choice.told_apart(self, values: [i128], cells: [Cell]) -> Int {
@@ -184,7 +178,6 @@ fn Choice.cost(self, sample: Sample, ordinary: [i128]) -> List<Int> {
 
   [
     -@told_apart(sample.values, cells),
-    -@told_apart(sample.values, blurred(cells)),
     cells.count(cell => cell.kind is :outlier),
     cells.count(cell => cell.kind is :too_small),
     rough,
