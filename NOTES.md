@@ -1,7 +1,7 @@
 # Notes
 
 ## Open questions about the spec
-None.
+- In `:metric`, is a value that rounds up from `m` to the bare step still "on a step with a suffix"? It's taken to be on the step where it's written, as 999.6 is when it shows as `1k`. So in a width of 3, 0.9996 and 120 show as `1` and `120`, with no room kept. Otherwise they'd be refused.
 
 ## Rules that must always hold
 1. No cell is wider than the width that I asked for, and the decimal points line up.
@@ -13,10 +13,13 @@ None.
 7. Only a value far beyond most of the rest is set apart, and I get it back exactly.
 8. If any permitted format that will do shows at least a quarter of my nonzero rows as numbers, the one that I get does too.
 9. My column is accepted if any permitted format will do, even one that shows fewer rows than that.
+10. In `:compact` and `:metric`, a value is never set apart unless it's off the ladder, however much larger it is than the rest.
+11. In those two, I only see 1000 or more on the top step, and a nonzero size under 1 on the lowest.
 
 ## Other rules
 - A shared scale is a power of 1,000.
-- `:prefix` and `:exponent` share one prefix or exponent down the column, so it never mixes k and M.
+- `:prefix` and `:exponent` share one prefix or exponent down the column, so they never mix k and M.
+- In `:compact` and `:metric`, whether a value is off the ladder depends on the decimals. 999.96 trillion is off it with one decimal, and on it with two.
 - An outlier is more than ten times the median size, and has no digits in its cell. It needs no gap below it: in a width of 4, the values 1.1, 1.2, 1.3, 1.4, 99.9 and 100 show 99.9 and hide 100.
 - In rule 6, a difference that one more decimal would hide doesn't count. So in a width of 4, the values 1.46, 1.54, 3 and 5000 hide 5000, though 1, 2, 3 and 5000 would all differ.
 - In rule 6, `~0` is told apart from a bound such as `<0.1`, and two cells of `~0` are alike. A bound is written wherever it fits in the chosen format.
