@@ -4,6 +4,7 @@ part proofs/choose
 
 import ./bands { Bands }
 import ./cells { Format, Notation, Width, allows_scale, max_prefix_scale }
+import ./ladder { natural_scale }
 import ./number { Number, lengths_keep_order }
 import ./score { Score }
 import ./survey { Survey, dwarfs_most, largest_magnitude, lies_between }
@@ -91,9 +92,6 @@ fn Cost.of(format: Format, column: Survey, preference: Int) -> Cost {
     scale: format.scale,
   }
 }
-
-// The power of 1,000 that gives a value of this magnitude one to three digits before the point.
-fn natural_scale(magnitude: Int) -> Int { magnitude - magnitude.floor_mod(3) }
 
 // The formats in one notation that could win.
 fn candidates(column: Survey, notation: Notation, width: Width) -> List<Format> {

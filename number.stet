@@ -95,6 +95,16 @@ pub fn Number.round(self, place: Int) -> Number {
   Number { is_negative: @is_negative and not digits.is_empty(), digits, exponent: place }
 }
 
+// Whether rounding to a multiple of 10^`place` carries out of the first digit, as 99.7 does at 0.
+pub fn Number.gains_digit(self, place: Int) -> Bool {
+  claim result == adds_digit(@digits, @end() - place)
+
+  kept = @digits.size + @exponent - place
+  0 <= kept < @digits.size
+    and @digits[kept] >= '5'
+    and @digits.bytes[..kept].all(digit => digit == '9')
+}
+
 fn plus_one(digits: Str) -> Text {
   proved require is_numeral(digits)
   claim is_numeral(result) and value_of(result) == value_of(digits) + 1

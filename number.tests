@@ -31,6 +31,8 @@ test "a tie rounds away from zero, and anything less doesn't" {
 test "rounding can add a digit" {
   expect rounded("999.95", -1) == "10000e-1"
   expect rounded("1299.5", 0) == "1300e0"
+  expect number_of("999.95").gains_digit(-1)
+  expect not number_of(each("999.94", "989.95", "999.9", "0.009", "0")).gains_digit(-1)
 }
 
 test "rounding never gives a negative zero" {
