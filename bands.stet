@@ -15,6 +15,7 @@ pub data Bands {
   far_above: [Number],
 }
 
+// In a format with a ladder, every value that's on the ladder has to fit.
 pub fn Bands.of(format: Format, ascending: [Number]) -> Bands {
   (below, rest) = cut(ascending, value => value.is_negative)
   (zeros, above) = cut(rest, value => value.is_zero())

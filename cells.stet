@@ -1,6 +1,7 @@
 // A format that a column's cells share, and how a value looks in it. What a cell says (a Reading)
 // is decided apart from how it's written, so formats can be compared without writing any text.
 
+import ./ladder { Ladder }
 import ./number { Number, leading_zeros, length_bounds, reaches_place, rounds_to, value_of }
 import ./reader {
   Figure, count_in, counting_characters, decimals_in, digits_in, figure_in, has_digit, is_numeric,
@@ -14,6 +15,14 @@ pub type Notation =
   | prefix      // 1.2k, with the same SI prefix in every cell.
   | exponent    // 1.2e3, with the same exponent in every cell.
   | scientific  // 1.2e3 and 4.5e-6, with one digit before the point and an exponent to suit.
+  | metric      // 1.2k and 4.5µ, with an SI prefix to suit each value.
+  | compact     // 1.2K and 4.5B, with K, M, B or T to suit each value.
+
+internal table Notation.ladder(self) -> Ladder? {
+  :metric  => Ladder.metric
+  :compact => Ladder.compact
+  :plain or :grouped or :prefix or :exponent or :scientific => none
+}
 
 // The SI prefixes run from 10^-30 to 10^30.
 pub const max_prefix_scale = 30
@@ -23,7 +32,10 @@ const prefixes: List<Text> = [
   "Q",
 ]
 
-// Values are shown in units of 10^`scale`, with `decimals` digits after the point.
+const compact_suffixes: List<Text> = ["", "K", "M", "B", "T"]
+
+// Values are shown in units of 10^`scale`, with `decimals` digits after the point. The scale is 0
+// in a notation where each cell has its own.
 pub type Format {
   pub readonly notation: Notation,
   pub readonly scale: Int,
@@ -64,8 +76,16 @@ internal fn Format.scientific(values: [Number], decimals: Size, width: Width) ->
 
 internal fn Format.with_decimals(self, decimals: Size) -> Format { Format { ..self, decimals } }
 
+// On a ladder, this keeps room for a suffix if any of the values has one. That depends on the
+// decimals, since 999.6 may be 1K.
+internal fn Format.with_room_for(self, values: [Number]) -> Format {
+  ladder = @notation.ladder() else return self
+  Format { ..self, suffix_width: Int(values.any(value => ladder.step(value, @decimals) != 0)) }
+}
+
 // The power of ten that the last digit stands for in a value's cell.
-fn Format.last_place(self, value: Number) -> Int {
+internal fn Format.last_place(self, value: Number) -> Int {
+  if @notation.ladder() is some(ladder) { return ladder.step(value, @decimals) - @decimals }
   power = if @notation is :scientific and not value.is_zero() { value.magnitude() } else { @scale }
   power - @decimals
 }
@@ -160,7 +180,7 @@ internal fn Format.note(self) -> Text? {
 
 // A true bound, such as <0.01 or >-0.01, or else as much of ~0 as there's room for.
 fn Format.too_small_mark(self, value: Number) -> Text {
-  proved require @notation is not :scientific and is_under_half(value, @scale - @decimals)
+  proved require @notation is not :scientific and is_under_half(value, @last_place(value))
   claim @marks_too_small(result, @note(), value) and result.char_count() <= @width
   claim is_in_notation(result, @notation)
   claim (mark_in(result) is :about_zero) == not @has_room_for_bound(value.is_negative)
@@ -181,9 +201,9 @@ internal fn Format.has_room_for_bound(self, is_negative: Bool) -> Bool {
   1 + @numeral_size(@least(is_negative)) + @suffix_width <= @width
 }
 
-// The number nearest to zero, on one side of it, that a shared scale can show.
+// The number nearest to zero, on one side of it, that a shared scale or a ladder can show.
 fn Format.least(self, is_negative: Bool) -> Number {
-  Number.power_of_ten(@scale - @decimals, is_negative)
+  Number.power_of_ten((@notation.ladder()?.lowest else @scale) - @decimals, is_negative)
 }
 
 // This has no digits, since a bound that fits, such as >999, would look smaller than a cell of
@@ -196,7 +216,8 @@ fn Format.outlier_mark(self, value: Number) -> Text {
 }
 
 fn Format.written(self, rounded: Number) -> Text {
-  proved require @notation is :scientific or rounded.exponent == @scale - @decimals
+  proved require @notation is :scientific | :metric | :compact
+    or rounded.exponent == @scale - @decimals
   claim spells(result, @note(), rounded) and mark_in(result) is :unmarked
   claim result.starts_with(@numeral(rounded))
   claim is_in_notation(result, @notation)
@@ -228,7 +249,8 @@ fn suffix(notation: Notation, power: Int) -> Text {
 
   match notation {
     :plain | :grouped => ""
-    :prefix => prefixes[(power + max_prefix_scale) / 3]
+    :prefix | :metric => prefixes[(power + max_prefix_scale) / 3]
+    :compact => compact_suffixes[power / 3]
     :exponent | :scientific => "e{power}"
   }
 }
@@ -303,7 +325,7 @@ pub spec fn allows_scale(notation: Notation, scale: Int) -> Bool {
   scale % 3 == 0 and match notation {
     :plain | :grouped | :exponent => true
     :prefix => -30 <= scale <= 30
-    :scientific => scale == 0
+    :scientific | :metric | :compact => scale == 0
   }
 }
 

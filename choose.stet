@@ -124,6 +124,7 @@ fn finest_scientific(values: [Number], width: Width) -> List<Format> {
 fn scales(column: Survey, notation: Notation, width: Width) -> List<Int> {
   claim every scale in result { notation is :scientific or allows_scale(notation, scale) }
 
+  if notation.ladder() is not none { return [0] }
   var found = Set.of([0])
   finest = column.finest_place else return [0]
   for magnitude in column.upper_magnitudes {
@@ -153,10 +154,10 @@ fn precisions(column: Survey, base: Format) -> List<Format> {
   }
 
   var found = List<Format>(), least_loss = (column.ascending.size + 1, false)
-  exact = base.scale - (column.finest_place else base.scale)
-  for decimals in reverse 0..=exact.clamp(0, base.width) {
-    format = base.with_decimals(decimals)
+  for decimals in reverse 0..=exact_decimals(column, base).clamp(0, base.width) {
+    format = base.with_decimals(decimals).with_room_for(column.ascending)
     if column.ordinary_ends.any(end => format.reading(end) is :outlier) { continue }
+    if not fits_all_on_ladder(format, column.ascending) { continue }
     bands = Bands.of(format, column.ascending)
     if not has_digits(format, column, bands) or has_idle_decimal(format, bands) { continue }
     loss = (bands.count_outliers(), bands.merges_signs(format))
@@ -172,6 +173,26 @@ fn precisions(column: Survey, base: Format) -> List<Format> {
   found
 }
 
+// How many decimals it takes to show every value exactly.
+fn exact_decimals(column: Survey, base: Format) -> Int {
+  if base.notation.ladder() is some(ladder) {
+    return column.ascending.map(value => ladder.step_reached(value) - value.exponent).max() else 0
+  }
+
+  base.scale - (column.finest_place else base.scale)
+}
+
+// Whether every value that's on the format's ladder fits, if it has one. The ends of the column
+// don't settle that, since 120K is longer than 1M.
+fn fits_all_on_ladder(format: Format, values: [Number]) -> Bool {
+  ladder = format.notation.ladder() else return true
+  "-999.K".size + format.decimals <= format.width
+    or values.all(
+      value => ladder.is_outgrown_by(value, format.decimals)
+        or format.reading(value) is not :outlier
+    )
+}
+
 // Whether some value shows as a number that isn't zero, unless they're all zero.
 fn has_digits(format: Format, column: Survey, bands: Bands) -> Bool {
   column.finest_place is none
@@ -181,10 +202,9 @@ fn has_digits(format: Format, column: Survey, bands: Bands) -> Bool {
 
 // Whether only values that are shown as marks have any use for the last decimal.
 fn has_idle_decimal(format: Format, bands: Bands) -> Bool {
-  place = format.scale - format.decimals
   format.decimals > 0
-    and bands.negative.all(value => value.exponent > place)
-    and bands.positive.all(value => value.exponent > place)
+    and bands.negative.all(value => value.exponent > format.last_place(value))
+    and bands.positive.all(value => value.exponent > format.last_place(value))
 }
 
 // Only a value that dwarfs most of the others is set apart, and scientific notation marks none.

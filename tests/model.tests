@@ -2,7 +2,7 @@
 // It shows that the package's search never skips a format that would have won.
 
 import narrow { Cell, Kind, Notation }
-import ./samples { Sample, max_digits, prefix_letters, ten_to }
+import ./samples { Sample, compact_letters, max_digits, prefix_letters, ten_to }
 
 // A format for values that are counts of 10^`unit`.
 data Choice { notation: Notation, scale: Int, decimals: Int, unit: Int }
@@ -15,7 +15,19 @@ fn significant_digits(value: i128) -> Int { "{value.abs()}".trim_chars("0").size
 
 // The power of ten that the digit before the point stands for.
 fn Choice.power(self, value: i128) -> Int {
-  if @notation is :scientific { @first_place(value) } else { @scale }
+  match @notation {
+    :plain | :grouped | :prefix | :exponent => @scale
+    :scientific => @first_place(value)
+    :metric => @highest_step(value, lowest: -30, top: 30)
+    :compact => @highest_step(value, lowest: 0, top: 12)
+  }
+}
+
+fn Choice.highest_step(self, value: i128, lowest: Int, top: Int) -> Int {
+  first_place = @first_place(value)
+  var step = top
+  while step > lowest and step > first_place { step -= 3 }
+  step
 }
 
 fn Choice.rounded(self, value: i128) -> i128 {
@@ -46,19 +58,23 @@ fn Choice.numeral(self, is_negative: Bool, unpadded: Str) -> Text {
   if is_negative { "-{text}" } else { text }
 }
 
-fn Choice.suffix(self, rounded: i128) -> Text {
+// A number's suffix goes by what it rounds to, and a bound's by the value itself.
+fn Choice.suffix(self, value: i128) -> Text {
+  rounded = @rounded(value)
+  power = @power(if rounded == 0 { value } else { rounded })
   match @notation {
     :plain | :grouped => ""
-    :prefix => "{prefix_letters.char_list()[@scale / 3 + 10]}".trim()
-    :exponent | :scientific => "e{@power(rounded)}"
+    :prefix | :metric => "{prefix_letters.char_list()[power / 3 + 10]}".trim()
+    :compact => "{compact_letters.char_list()[power / 3]}".trim()
+    :exponent | :scientific => "e{power}"
   }
 }
 
 fn Choice.cells(self, sample: Sample) -> List<Cell> {
-  room = sample.values.map(value => @suffix(@rounded(value)).char_count()).max() else 0
+  room = sample.values.map(value => @suffix(value).char_count()).max() else 0
   sample.values.map(value => {
     rounded = @rounded(value)
-    suffix = @suffix(rounded).pad_end(room)
+    suffix = @suffix(value).pad_end(room)
     if value != 0 and rounded == 0 {
       least = @numeral(value < 0, "1") + suffix
       bound = if value < 0 { ">{least}" } else { "<{least}" }
@@ -81,11 +97,20 @@ fn ordinary_values(values: [i128]) -> List<i128> {
   values.filter(value => value == 0 or value.abs() <= 10 * sizes[sizes.size / 2])
 }
 
+fn Choice.may_set_apart(self, value: i128, ordinary: [i128]) -> Bool {
+  not ordinary.has(value) and match @notation {
+    :plain | :grouped | :prefix | :exponent => true
+    :scientific => false
+    :metric => @first_place(@rounded(value)) >= 33
+    :compact => @first_place(@rounded(value)) >= 15
+  }
+}
+
 fn Choice.is_allowed(self, values: [i128], ordinary: [i128], cells: [Cell]) -> Bool {
   if @notation is :scientific { return cells.all(cell => cell.kind is :number) }
   var has_digits = false
   for row, value in values {
-    if ordinary.has(value) and cells[row].kind is :outlier { return false }
+    if cells[row].kind is :outlier and not @may_set_apart(value, ordinary) { return false }
     if value != 0 and cells[row].kind is :number { has_digits = true }
   }
 
@@ -193,7 +218,7 @@ fn Choice.cost(self, sample: Sample, ordinary: [i128]) -> List<Int> {
 // Further from the values than this, a scale would make them all overflow or all round to zero.
 fn scales(sample: Sample, notation: Notation) -> List<Int> {
   var found: List<Int> = [0]
-  if notation is :scientific { return found }
+  if notation is :scientific | :metric | :compact { return found }
   if notation is :prefix { return List.filled_by(21, at => 3 * at - 30) }
   for scale in sample.unit - sample.width..=sample.unit + max_digits + sample.width {
     if scale % 3 == 0 { found.push_unique(scale) }
@@ -290,8 +315,9 @@ fn check_no_needless_loss(sample: Sample) {
     var has_digits = false, is_fair = true
     for row, value in sample.values {
       if value != 0 and cells[row].kind is :number { has_digits = true }
-      may_hide = not ordinary.has(value) and choice.notation is not :scientific
-      if cells[row].kind is :outlier and not may_hide { is_fair = false }
+      if cells[row].kind is :outlier and not choice.may_set_apart(value, ordinary) {
+        is_fair = false
+      }
     }
 
     if has_digits and is_fair and choice.told_apart(sample.values, cells) == different {

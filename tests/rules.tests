@@ -28,6 +28,7 @@ fn power_in_note(note: Str) -> Int {
 
 fn figure(column: Column, row: Int) -> Figure {
   var text: Text = column.cells[row].text.trim().trim_prefix("<").trim_prefix(">")
+  text = text.replace("K", "e3").replace("B", "e9")
   for at, prefix in prefix_letters.char_list() { text = text.replace("{prefix}", "e{3 * at - 30}") }
 
   (numeral, exponent) = text.cut('e')
@@ -57,11 +58,22 @@ fn position(column: Column, row: Int, unit: Int) -> i128 {
 }
 
 // How many characters come before the point, or before where it would be.
-fn point_position(text: Str) -> Int { text.skip(0, ascii_set(" -,0123456789<>")) }
+fn point_position(text: Str) -> Int { text.trim_end().skip(0, ascii_set(" -,0123456789<>")) }
 
 // Whether a size is less than half of 10^`power`, or with `or_equal`, no more than that.
 fn is_under_half(size: i128, power: Int, or_equal: Bool) -> Bool {
   power > max_digits or 2 * size < ten_to(max(power, 0)) + Int(or_equal)
+}
+
+// The powers of ten that a ladder's first and last steps stand for.
+data Ladder { lowest: Int, top: Int }
+
+fn ladder_of(column: Column) -> Ladder? {
+  match column.format.notation {
+    :metric => Ladder { lowest: -30, top: 30 }
+    :compact => Ladder { lowest: 0, top: 12 }
+    else => none
+  }
 }
 
 fn check_cell(column: Column, row: Int, sample: Sample) {
@@ -74,7 +86,7 @@ fn check_cell(column: Column, row: Int, sample: Sample) {
       expect cell.text.trim().starts_with("-") == (value < 0)
     }
     :too_small => {
-      place = column.format.scale - column.format.decimals
+      place = (ladder_of(column)?.lowest else column.format.scale) - column.format.decimals
       expect value != 0 and is_under_half(value.abs(), place - unit, or_equal: false)
       if not cell.text.contains("~") {
         expect figure(column, row).count == value.sign() and figure(column, row).place() == place
@@ -113,7 +125,8 @@ fn check_rules(sample: Sample) {
       (mine, theirs) = (figure(column, row), figure(column, first))
       expect point_position(cell.text) == point_position(column.cells[first].text)
       expect mine.decimals == theirs.decimals
-      expect mine.power == theirs.power or column.format.notation is :scientific
+      expect mine.power == theirs.power
+        or column.format.notation is :scientific | :metric | :compact
     }
   }
 }
@@ -124,7 +137,7 @@ fn any_sample(seed: u64) -> Sample {
 
 test "5,000 fixed columns never mislead" { check_rules(Sample.new(u64(each(0..5000)))) }
 
-test "1,000 fixed large columns never mislead" { check_rules(Sample.large(u64(each(0..1000)))) }
+test "2,000 fixed large columns never mislead" { check_rules(Sample.large(u64(each(0..2000)))) }
 
 test "no column misleads" (seed: u64) { check_rules(any_sample(seed)) }
 
@@ -139,7 +152,7 @@ test "the order of the rows doesn't change the format" (seed: u64) {
 }
 
 test "the large columns reach every prefix, and long ones have every kind of mark" {
-  columns = List.filled_by(1000, seed => Sample.large(u64(seed))).filter_map(sample => sample.fit())
+  columns = List.filled_by(2000, seed => Sample.large(u64(seed))).filter_map(sample => sample.fit())
   with_prefixes = columns.filter(column => column.format.notation is :prefix)
   expect Set.of(with_prefixes.map(column => column.format.scale)).size == 21
   expect columns.any(column => column.format.decimals > 15)

@@ -8,6 +8,9 @@ import random
 // The SI prefixes, from 10^-30 to 10^30.
 pub const prefix_letters = "qryzafpnµm kMGTPEZYRQ"
 
+// The suffixes of compact notation, from 10^0 to 10^12.
+pub const compact_letters = " KMBT"
+
 // The values are counts of 10^`unit`, and have at most `max_digits` digits.
 pub data Sample { values: List<i128>, unit: Int, width: Int, notations: List<Notation> }
 
@@ -72,7 +75,7 @@ pub fn Sample.large(seed: u64) -> Sample {
 
   edges = [-1000, -100, -33, -30, -10, 0, 10, 30, 33, 100, 1000, rng.below(81) - 40]
   magnitude = edges[rng.below(edges.size)] + rng.below(9) - 4
-  notations = some_notations(edit rng, at_most: 5)
+  notations = some_notations(edit rng, at_most: Notation.all.size)
   Sample { values, unit: magnitude - digits - power, width: 1 + rng.below(24), notations }
 }
 
