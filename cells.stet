@@ -90,10 +90,11 @@ internal fn Format.last_place(self, value: Number) -> Int {
   power - @decimals
 }
 
-internal fn Format.round(self, value: Number) -> Number {
+internal fn Format.round(self, value: Number) -> Number { @round_at(value, @last_place(value)) }
+
+fn Format.round_at(self, value: Number, place: Int) -> Number {
   claim if @notation is :scientific and not value.is_zero() { result.digits.size == @decimals + 1 }
 
-  place = @last_place(value)
   rounded = value.round(place)
 
   // 9.96e3 becomes 1.0e4, and not 10.0e3.
@@ -101,7 +102,8 @@ internal fn Format.round(self, value: Number) -> Number {
   if has_extra_digit { value.round(place + 1) } else { rounded }
 }
 
-internal fn Format.reading(self, value: Number) -> Reading {
+// The search spends most of its time here, and is several percent slower without `inline`.
+internal inline fn Format.reading(self, value: Number) -> Reading {
   claim if result is :number(rounded) {
     rounds_to(value, rounded) and rounded.sign() == value.sign()
   }
@@ -120,10 +122,11 @@ internal fn Format.reading(self, value: Number) -> Reading {
   proof reaches_place(value, value.exponent + value.digits.size - 1 - @decimals)
 
   // This comes before rounding, which would write out every zero of 1e1000000.
-  if not value.is_zero() and value.magnitude() - @last_place(value) >= @width { return :outlier }
+  place = @last_place(value)
+  if not value.is_zero() and value.magnitude() - place >= @width { return :outlier }
 
   // It's the rounded number that has to fit, since 999.96 gains a digit as 1,000.0.
-  rounded = @round(value)
+  rounded = @round_at(value, place)
   if rounded.is_zero() and not value.is_zero() { return :too_small }
   if @notation is :scientific and @suffix_of(rounded).char_count() > @suffix_width {
     return :outlier

@@ -203,8 +203,18 @@ fn has_digits(format: Format, column: Survey, bands: Bands) -> Bool {
 // Whether only values that are shown as marks have any use for the last decimal.
 fn has_idle_decimal(format: Format, bands: Bands) -> Bool {
   format.decimals > 0
-    and bands.negative.all(value => value.exponent > format.last_place(value))
-    and bands.positive.all(value => value.exponent > format.last_place(value))
+    and all_end_early(format, bands.negative)
+    and all_end_early(format, bands.positive)
+}
+
+// Whether each value runs out of digits before the last place of its cell.
+fn all_end_early(format: Format, values: [Number]) -> Bool {
+  if format.notation.ladder() is not none {
+    return values.all(value => value.exponent > format.last_place(value))
+  }
+
+  shared_place = format.scale - format.decimals
+  values.all(value => value.exponent > shared_place)
 }
 
 // Only a value that dwarfs most of the others is set apart, and scientific notation marks none.
