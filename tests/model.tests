@@ -304,6 +304,12 @@ test "every lopsided column gets the best format" (seed: u64) {
   check_choice(Sample.lopsided(seed))
 }
 
+test "5,000 fixed stepped columns get the best format" {
+  check_choice(Sample.stepped(u64(each(0..5000))))
+}
+
+test "every stepped column gets the best format" (seed: u64) { check_choice(Sample.stepped(seed)) }
+
 // If any format tells every value apart, and hides none but those far beyond the rest, the column
 // is accepted. No two values look alike, unless that format is sparse and the column's isn't. This
 // doesn't go by the model's rules for choosing.
@@ -334,7 +340,9 @@ test "1,000 fixed columns lose no difference where a format keeps them all" {
 }
 
 test "no column loses a difference where a format keeps them all" (seed: u64) {
-  check_no_needless_loss(each(Sample.new(seed), Sample.layered(seed), Sample.lopsided(seed)))
+  check_no_needless_loss(
+    each(Sample.new(seed), Sample.layered(seed), Sample.lopsided(seed), Sample.stepped(seed))
+  )
 }
 
 // A column is accepted if any format will do. If one of those shows a quarter of the nonzero rows
@@ -362,5 +370,7 @@ test "1,000 fixed columns show a quarter of their nonzero rows where a format ca
 }
 
 test "every column shows a quarter of its nonzero rows where a format can" (seed: u64) {
-  check_not_blanked_out(each(Sample.new(seed), Sample.layered(seed), Sample.lopsided(seed)))
+  check_not_blanked_out(
+    each(Sample.new(seed), Sample.layered(seed), Sample.lopsided(seed), Sample.stepped(seed))
+  )
 }

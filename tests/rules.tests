@@ -1,8 +1,8 @@
 // Reads columns back as a person would, from the cells and the note alone, and checks that they
 // never mislead.
 
-import narrow { Column }
-import ./samples { Sample, max_digits, prefix_letters, ten_to }
+import narrow { Column, Notation }
+import ./samples { Sample, compact_letters, max_digits, prefix_letters, ten_to }
 
 // What a cell's text says: `count` steps of 10^(`power` - `decimals`).
 data Figure { count: i128, power: Int, decimals: Int }
@@ -103,6 +103,24 @@ fn check_cell(column: Column, row: Int, sample: Sample) {
   }
 }
 
+// Only the top step shows 1000 or more, and only the lowest a nonzero size under 1. A value that's
+// set apart would round to 1000 or more on the top step.
+fn check_step(column: Column, row: Int, sample: Sample, ladder: Ladder) {
+  decimals = column.format.decimals
+  if column.cells[row].kind is :number {
+    shown = figure(column, row)
+    if shown.count.abs() >= ten_to(decimals + 3) { expect shown.power == ladder.top }
+    if 0 < shown.count.abs() < ten_to(decimals) { expect shown.power == ladder.lowest }
+    if shown.count == 0 { expect shown.power == 0 }
+  }
+
+  end = ladder.top + 3 - sample.unit
+  if column.cells[row].kind is :outlier and end > 0 {
+    shortfall = ten_to(end) - sample.values[row].abs()
+    expect is_under_half(shortfall, end - 3 - decimals, or_equal: true)
+  }
+}
+
 fn check_rules(sample: Sample) {
   column = sample.fit() else return
   expect column.cells.size == sample.values.size
@@ -116,6 +134,7 @@ fn check_rules(sample: Sample) {
     expect cell.text.char_count() == sample.width
     expect column.outliers.count(outlier => outlier.index == row) == Int(cell.kind is :outlier)
     check_cell(column, row, sample)
+    if ladder_of(column) is some(ladder) { check_step(column, row, sample, ladder) }
 
     for other_row, other in sample.values {
       if value < other { expect positions[row] <= positions[other_row] }
@@ -132,12 +151,20 @@ fn check_rules(sample: Sample) {
 }
 
 fn any_sample(seed: u64) -> Sample {
-  each(Sample.new(seed), Sample.large(seed), Sample.layered(seed), Sample.lopsided(seed))
+  each(
+    Sample.new(seed),
+    Sample.large(seed),
+    Sample.layered(seed),
+    Sample.lopsided(seed),
+    Sample.stepped(seed),
+  )
 }
 
 test "5,000 fixed columns never mislead" { check_rules(Sample.new(u64(each(0..5000)))) }
 
 test "2,000 fixed large columns never mislead" { check_rules(Sample.large(u64(each(0..2000)))) }
+
+test "5,000 fixed stepped columns never mislead" { check_rules(Sample.stepped(u64(each(0..5000)))) }
 
 test "no column misleads" (seed: u64) { check_rules(any_sample(seed)) }
 
@@ -160,5 +187,19 @@ test "the large columns reach every prefix, and long ones have every kind of mar
   cells = columns.filter(column => column.cells.size > 30).flat_map(column => column.cells)
   for mark in [">>>", "<<<", "<0.", ">-0.", "~0"] {
     expect cells.any(cell => cell.text.contains(mark))
+  }
+}
+
+test "the stepped columns reach every step of both ladders, and have every kind of mark" {
+  (notation, letters) = each((Notation.metric, prefix_letters), (Notation.compact, compact_letters))
+  cells = List
+    .filled_by(5000, seed => Sample.stepped(u64(seed)))
+    .filter_map(sample => sample.fit())
+    .filter(column => column.format.notation == notation)
+    .flat_map(column => column.cells)
+
+  for letter in letters.chars { expect cells.any(cell => cell.text.ends_with("{letter}")) }
+  for part in [">>>", "<<<", "<0.", ">-0.", "~0", "1000."] {
+    expect cells.any(cell => cell.text.contains(part))
   }
 }

@@ -122,6 +122,34 @@ pub fn Sample.lopsided(seed: u64) -> Sample {
   Sample { values, unit: -rng.below(50), width: 1 + rng.below(9), notations }
 }
 
+// Up to 10 values, with a ladder among the notations. They're on the steps around the bare one or
+// an end of a ladder, and many are about to round up to the next. Some are zero or far smaller.
+pub fn Sample.stepped(seed: u64) -> Sample {
+  var rng = random.new(seed)
+  steps = 1 + rng.below(6)
+  negatives_in_three = rng.below(4)
+
+  var values = List<i128>()
+  for _ in 0..1 + rng.below(10) {
+    step = 12 + 3 * rng.below(steps)
+    size = match rng.below(8) {
+      0 => rng.below(3) * ten_to(rng.below(12))
+      1..=3 => ten_to(step + 3) - rng.below(8) * ten_to(step - rng.below(5))
+      else => (1 + rng.below(10.pow(1 + rng.below(3)))) * ten_to(step - rng.below(2))
+    }
+
+    values.push(if rng.below(3) < negatives_in_three { -size } else { size })
+  }
+
+  var notations = if rng.below(3) == 0 { some_notations(edit rng, at_most: 2) } else { List() }
+  notations.push_unique(if rng.below(2) == 0 { :metric } else { :compact })
+  rng.shuffle(edit notations)
+
+  landmarks = if notations.has(:metric) { [-30, 0, 30] } else { [0, 3, 12] }
+  first_step = landmarks[rng.below(landmarks.size)] - 3 * rng.below(steps + 1)
+  Sample { values, unit: first_step - 12, width: 1 + rng.below(10), notations }
+}
+
 fn some_notations(edit rng: random.Rng, at_most: Int) -> List<Notation> {
   var notations: List<Notation> = Notation.all
   rng.shuffle(edit notations)
