@@ -1,7 +1,7 @@
 // A format that a column's cells share, and how a value looks in it. What a cell says (a Reading)
 // is decided apart from how it's written, so formats can be compared without writing any text.
 
-import ./ladder { Ladder }
+import ./ladder { Ladder, rounds_to_thousands }
 import ./number { Number, leading_zeros, length_bounds, reaches_place, rounds_to, value_of }
 import ./reader {
   Figure, count_in, counting_characters, decimals_in, digits_in, figure_in, has_digit, is_numeric,
@@ -43,10 +43,14 @@ pub type Format {
   pub readonly width: Width,
   suffix_width: Size,  // How much of the width is kept for a prefix or an exponent.
 }
-  claim @notation is :scientific or suffix(@notation, @scale).char_count() == @suffix_width
+  claim @notation is :scientific | :metric | :compact
+    or suffix(@notation, @scale).char_count() == @suffix_width
   claim allows_scale(@notation, @scale)
-  claim (@suffix_width == 0)
-    == (@notation is :plain | :grouped or @notation is :prefix and @scale == 0)
+  claim if @notation is :metric | :compact {
+    @suffix_width <= 1
+  } else {
+    (@suffix_width == 0) == (@notation is :plain | :grouped or @notation is :prefix and @scale == 0)
+  }
 
 Format is Equal
 
@@ -79,22 +83,28 @@ internal fn Format.with_decimals(self, decimals: Size) -> Format { Format { ..se
 // On a ladder, this keeps room for a suffix if any of the values has one. That depends on the
 // decimals, since 999.6 may be 1K.
 internal fn Format.with_room_for(self, values: [Number]) -> Format {
+  claim every value in values { result.keeps_room_for(value) }
+
   ladder = @notation.ladder() else return self
   Format { ..self, suffix_width: Int(values.any(value => ladder.step(value, @decimals) != 0)) }
 }
 
 // The power of ten that the last digit stands for in a value's cell.
 internal fn Format.last_place(self, value: Number) -> Int {
+  claim @notation is :scientific or result == @place_for(value)
+
   if @notation.ladder() is some(ladder) { return ladder.step(value, @decimals) - @decimals }
   power = if @notation is :scientific and not value.is_zero() { value.magnitude() } else { @scale }
   power - @decimals
 }
 
-internal fn Format.round(self, value: Number) -> Number { @round_at(value, @last_place(value)) }
-
-fn Format.round_at(self, value: Number, place: Int) -> Number {
+internal fn Format.round(self, value: Number) -> Number {
   claim if @notation is :scientific and not value.is_zero() { result.digits.size == @decimals + 1 }
 
+  @round_at(value, @last_place(value))
+}
+
+fn Format.round_at(self, value: Number, place: Int) -> Number {
   rounded = value.round(place)
 
   // 9.96e3 becomes 1.0e4, and not 10.0e3.
@@ -109,16 +119,16 @@ internal inline fn Format.reading(self, value: Number) -> Reading {
   }
 
   claim if result is :number(rounded) and @notation is not :scientific {
-    rounded.exponent == @scale - @decimals
+    rounded.exponent == @place_for(value)
   }
 
   claim (result is :too_small)
-    == (@notation is not :scientific and is_under_half(value, @scale - @decimals))
+    == (@notation is not :scientific and is_under_half(value, @place_for(value)))
 
   claim @notation is :scientific or (result is :outlier) == @overflows(value)
   claim @notation is :scientific or (result is :too_small) == @vanishes(value)
 
-  proof reaches_place(value, @scale - @decimals)
+  proof reaches_place(value, @place_for(value))
   proof reaches_place(value, value.exponent + value.digits.size - 1 - @decimals)
 
   // This comes before rounding, which would write out every zero of 1e1000000.
@@ -136,6 +146,7 @@ internal inline fn Format.reading(self, value: Number) -> Reading {
 }
 
 internal fn Format.cell(self, value: Number) -> Cell {
+  proved require @keeps_room_for(value)
   claim result.text.char_count() == @width
   claim if @reading(value) is :number(rounded) { spells(result.text, @note(), rounded) }
   claim @is_true_of(result, @note(), value)
@@ -183,7 +194,8 @@ internal fn Format.note(self) -> Text? {
 
 // A true bound, such as <0.01 or >-0.01, or else as much of ~0 as there's room for.
 fn Format.too_small_mark(self, value: Number) -> Text {
-  proved require @notation is not :scientific and is_under_half(value, @last_place(value))
+  proved require @notation is not :scientific and is_under_half(value, @place_for(value))
+  proved require @vanishes(value), @keeps_room_for(value)
   claim @marks_too_small(result, @note(), value) and result.char_count() <= @width
   claim is_in_notation(result, @notation)
   claim (mark_in(result) is :about_zero) == not @has_room_for_bound(value.is_negative)
@@ -219,8 +231,12 @@ fn Format.outlier_mark(self, value: Number) -> Text {
 }
 
 fn Format.written(self, rounded: Number) -> Text {
-  proved require @notation is :scientific | :metric | :compact
-    or rounded.exponent == @scale - @decimals
+  proved require if @notation.ladder() is some(ladder) {
+    ladder.has_step(rounded.exponent + @decimals)
+  } else {
+    @notation is :scientific or rounded.exponent == @scale - @decimals
+  }
+
   claim spells(result, @note(), rounded) and mark_in(result) is :unmarked
   claim result.starts_with(@numeral(rounded))
   claim is_in_notation(result, @notation)
@@ -246,7 +262,7 @@ fn Format.suffix_of(self, rounded: Number) -> Text {
 // What follows the digits, to say that they're in units of 10^`power`.
 fn suffix(notation: Notation, power: Int) -> Text {
   claim is_suffix(result) and is_in_notation(result, notation)
-  claim if notation is not :prefix or allows_scale(notation, power) {
+  claim if notation is not :prefix | :metric | :compact or power % 3 == 0 {
     power_of_suffix(result) == some(if notation is :plain | :grouped { 0 } else { power })
   }
 
@@ -316,6 +332,7 @@ fn with_commas(digits: Str) -> Text {
 // A value overflows exactly when its text would be too long, if it were written like the others.
 pub proof fn overflowing_is_not_fitting(format: Format, value: Number) {
   require format.notation is not :scientific, not format.vanishes(value)
+  require format.keeps_room_for(value)
 
   claim if format.round(value) returns rounded and format.written(rounded) returns text {
     format.overflows(value) == (text.char_count() > format.width)
@@ -338,9 +355,28 @@ pub spec fn is_in_notation(text: [u8], notation: Notation) -> Bool {
     match byte {
       ',' => notation is :grouped
       'e' => notation is :exponent | :scientific
-      else => byte < 'A' or byte == '~' or notation is :prefix
+      'K' | 'B' => notation is :compact
+      'M' | 'T' => notation is :prefix | :metric | :compact
+      else => byte < 'A' or byte == '~' or notation is :prefix | :metric
     }
   }
+}
+
+// What the last digit of a value's cell stands for, in any notation but scientific.
+internal spec fn Format.place_for(self, value: Number) -> Int {
+  ladder = @notation.ladder() else return @scale - @decimals
+  ladder.step_for(value, @decimals) - @decimals
+}
+
+// On a ladder, a value that isn't on the bare step needs room for its suffix.
+internal spec fn Format.keeps_room_for(self, value: Number) -> Bool {
+  ladder = @notation.ladder() else return true
+  @suffix_width == 1 or ladder.step_for(value, @decimals) == 0
+}
+
+internal spec fn Format.fits_if_on_ladder(self, value: Number) -> Bool {
+  ladder = @notation.ladder() else return true
+  not @overflows(value) or rounds_to_thousands(value, ladder.top, @decimals)
 }
 
 internal spec fn Format.is_true_of(self, cell: Cell, note: Text?, value: Number) -> Bool {
@@ -356,7 +392,7 @@ spec fn Format.shows(self, text: [u8], note: Text?, value: Number) -> Bool {
   mark_in(text) is :unmarked
     and figure_in(text, note) is some(figure)
     and figure.is_nearest_to(value)
-    and (@notation is :scientific or figure.place == @scale - @decimals)
+    and (@notation is :scientific or figure.place == @place_for(value))
     and decimals_in(numeral_in(text)) == @decimals
     and point_column(text) == @width - @suffix_width - @decimals - Int(@decimals > 0)
 }
@@ -364,7 +400,7 @@ spec fn Format.shows(self, text: [u8], note: Text?, value: Number) -> Bool {
 // Whether a value would round to zero, and its cell says so: by ~0, or by a bound of one step
 // that's on the value's side of zero and points back to it.
 spec fn Format.marks_too_small(self, text: [u8], note: Text?, value: Number) -> Bool {
-  place = @scale - @decimals
+  place = @place_for(value)
   is_under_half(value, place) and match mark_in(text) {
     :about_zero => true
     :under => not value.is_negative and figure_in(text, note) == some(Figure { count: 1, place })
@@ -373,16 +409,16 @@ spec fn Format.marks_too_small(self, text: [u8], note: Text?, value: Number) -> 
   }
 }
 
-// Whether a value, once it's rounded at a shared scale, needs more characters than the width.
+// Whether a value, once it's rounded at a shared scale or on its step, is too long for the width.
 internal spec fn Format.overflows(self, value: Number) -> Bool {
-  whole = max(value.rounded_length(@scale - @decimals) - @decimals, 1)
+  whole = max(value.rounded_length(@place_for(value)) - @decimals, 1)
   commas = if @notation is :grouped { (whole - 1) / 3 } else { 0 }
   needed = Int(value.is_negative) + whole + commas + Int(@decimals > 0) + @decimals + @suffix_width
   needed > @width and not @vanishes(value)
 }
 
 internal spec fn Format.vanishes(self, value: Number) -> Bool {
-  value.digits.size > 0 and value.rounded_length(@scale - @decimals) == 0
+  value.digits.size > 0 and value.rounded_length(@place_for(value)) == 0
 }
 
 spec fn points_away(text: [u8], value: Number) -> Bool {

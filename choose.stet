@@ -64,6 +64,8 @@ fn hides_ordinary(format: Format, column: Survey) -> Bool {
 
 // How many pairs of rows have the same cell.
 fn count_alike_pairs(format: Format, values: [Number]) -> Int {
+  proved require every value in values { format.keeps_room_for(value) }
+
   var rows_with = Map<Text, Int>(), pairs = 0
   for value in values { rows_with.increment(format.cell(value).text) }
   for _, rows in rows_with { pairs += rows * (rows - 1) / 2 }
@@ -185,6 +187,10 @@ fn exact_decimals(column: Survey, base: Format) -> Int {
 // Whether every value that's on the format's ladder fits, if it has one. The ends of the column
 // don't settle that, since 120K is longer than 1M.
 fn fits_all_on_ladder(format: Format, values: [Number]) -> Bool {
+  claim if result {
+    every value in values { format.fits_if_on_ladder(value) }
+  }
+
   ladder = format.notation.ladder() else return true
   "-999.K".size + format.decimals <= format.width
     or values.all(
@@ -218,19 +224,21 @@ fn all_end_early(format: Format, values: [Number]) -> Bool {
 }
 
 // Only a value that dwarfs most of the others is set apart, and scientific notation marks none.
-// No format marks them all.
+// No format marks them all. A ladder has room for every value that's on it.
 pub spec fn is_fair_to(format: Format, values: [Number]) -> Bool {
   if format.notation is not :scientific and not shows_something(format, values) { return false }
   every value in values {
     if format.notation is :scientific {
       format.reading(value) returns _ and format.reading(value) is :number(_)
     } else {
-      not format.overflows(value) or dwarfs_most(value, values)
+      (not format.overflows(value) or dwarfs_most(value, values))
+        and format.fits_if_on_ladder(value)
+        and format.keeps_room_for(value)
     }
   }
 }
 
-// Unless the values are all zero, one that isn't shows as a number at this shared scale.
+// Unless the values are all zero, one that isn't shows as a number.
 spec fn shows_something(format: Format, values: [Number]) -> Bool {
   (every value in values { value.digits.size == 0 }) or any value in values {
     value.digits.size > 0 and not format.overflows(value) and not format.vanishes(value)

@@ -67,7 +67,9 @@ pub fn fit(values: [Unbounded], width: Int, notations: [Notation]) -> Column fai
   claim if succeeds {
     every index, cell in result.cells {
       number = Number.of(values[index])
-      result.format.cell(number) returns _ and cell == result.format.cell(number)
+      result.format.keeps_room_for(number)
+        and result.format.cell(number) returns _
+        and cell == result.format.cell(number)
     }
   }
 
@@ -84,6 +86,11 @@ pub fn fit(values: [Unbounded], width: Int, notations: [Notation]) -> Column fai
 
   claim if succeeds and result.format.notation is :scientific {
     every cell in result.cells { cell.kind is :number }
+  }
+
+  // On a ladder, a value also has to be off its top to be set apart.
+  claim if succeeds {
+    every value in values { result.format.fits_if_on_ladder(Number.of(value)) }
   }
 
   // A column is never reduced to marks and zeros.

@@ -4,9 +4,10 @@ part proofs/order
 
 import decimal { Unbounded }
 import ./cells { Format, Notation, Reading }
+import ./ladder { Ladder }
 import ./narrow
 import ./reader { Figure, looks_smaller, mark_in, rank }
-import ./number { Number, rounds_to, size_bounds }
+import ./number { Number, adds_digit, larger_carries_too, rounds_to, size_bounds }
 
 // In a column that `fit` returns, a larger value's text never reads as smaller than a lesser one's.
 pub proof fn cells_keep_order(
@@ -52,11 +53,15 @@ pub proof fn numbers_keep_order(format: Format, lesser: Number, larger: Number) 
 // no marks.
 pub proof fn marks_keep_order(format: Format, lesser: Number, larger: Number) {
   require is_at_most(lesser, larger), format.notation is not :scientific
+  require format.fits_if_on_ladder(lesser), format.fits_if_on_ladder(larger)
   require format.reading(lesser) returns _, format.reading(larger) returns _
 
   claim zone(lesser, format.reading(lesser)) <= zone(larger, format.reading(larger))
 
-  unit = min(min(lesser.exponent, larger.exponent), format.scale - format.decimals)
+  unit = min(
+    min(lesser.exponent, larger.exponent),
+    min(format.place_for(lesser), format.place_for(larger)),
+  )
   comparing_in(lesser, larger, unit)
   if lesser.sign() > 0 { distances_keep_order(format, lesser, larger, unit) }
   if larger.sign() < 0 { distances_keep_order(format, larger, lesser, unit) }

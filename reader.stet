@@ -50,7 +50,7 @@ pub spec fn has_digit(text: [u8]) -> Bool {
 }
 
 // A cell is some padding and perhaps < or >, then a numeral, and then a suffix from its first
-// letter.
+// letter. If it has no letter, it may end in a space instead.
 pub spec fn numeral_in(text: [u8]) -> [u8] {
   body = text[..suffix_start(text)]
   body[(body.find_where(byte => not is_lead(byte)) else body.size)..]
@@ -61,7 +61,10 @@ pub spec fn suffix_in(text: [u8]) -> [u8] {
   rest[..rest.find_where(byte => byte == ' ') else rest.size]
 }
 
-pub spec fn suffix_start(text: [u8]) -> Int { text.find_where(byte => byte >= 'A') else text.size }
+pub spec fn suffix_start(text: [u8]) -> Int {
+  ends_in_space = text.size > 0 and text[text.size - 1] == ' '
+  text.find_where(byte => byte >= 'A') else (text.size - Int(ends_in_space))
+}
 
 pub spec fn is_lead(byte: u8) -> Bool { byte is ' ' | '<' | '>' }
 
@@ -106,9 +109,9 @@ pub spec fn power_of_suffix(suffix: [u8]) -> Int? {
     "µ" => -6
     "m" => -3
     "" => 0
-    "k" => 3
+    "k" | "K" => 3
     "M" => 6
-    "G" => 9
+    "G" | "B" => 9
     "T" => 12
     "P" => 15
     "E" => 18

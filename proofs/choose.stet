@@ -6,9 +6,10 @@ part of choose
 proof fn holding_the_middle(format: Format, ends: [Number], shown: Number, value: Number) {
   require every end in ends { not format.overflows(end) }
   require not format.overflows(shown), not format.vanishes(shown), lies_between(value, ends)
+  require format.fits_if_on_ladder(value)
   claim not format.overflows(value)
 
-  place = format.scale - format.decimals
+  place = format.place_for(value)
   if value.digits.size > 0 {
     lengths_keep_order(value, if value.is_negative { ends[0] } else { ends[1] }, place)
   }
@@ -17,6 +18,10 @@ proof fn holding_the_middle(format: Format, ends: [Number], shown: Number, value
 proof fn holding_the_ordinary(format: Format, column: Survey) {
   require format.notation is not :scientific, shows_something(format, column.ascending)
   require every end in column.ordinary_ends { not format.overflows(end) }
+  require every value in column.ascending {
+    format.fits_if_on_ladder(value) and format.keeps_room_for(value)
+  }
+
   claim is_fair_to(format, column.ascending)
 
   shown = column.ascending.first_where(

@@ -159,3 +159,21 @@ proof fn carry_spreads(near: [u8], far: [u8], kept: Int) {
 
   if kept > 0 { carry_spreads(near[1..], far[1..], kept - 1) }
 }
+
+// `near` is no less than its run of nines and the digit that rounds them up, so nor is `far`.
+pub proof fn larger_carries_too(near: Number, far: Number, kept: Int, unit: Int) {
+  require unit <= near.exponent, unit <= far.exponent, near.size_in(unit) <= far.size_in(unit)
+  require near.end() == far.end(), adds_digit(near.digits, kept)
+  claim adds_digit(far.digits, kept)
+
+  (front, back) = (near.digits.bytes[..kept + 1], near.digits.bytes[kept + 1..])
+  length = near.end() - unit
+  joining(front, back)
+  pow10_of_sum(back.size, near.exponent - unit)
+  prove padded_value(front, length) <= near.size_in(unit)
+  if far.digits.bytes.less(front) {
+    dictionary_order(far.digits, front, length)
+  } else {
+    carry_spreads(front, far.digits, kept)
+  }
+}

@@ -57,21 +57,42 @@ proof fn rounding_keeps_order(near: Number, far: Number, inner: Number, outer: N
   if inner.digits.size > 0 { first_places_keep_order(inner, outer, unit) }
 }
 
+// Of two values that reach the same step, the larger rounds up to the next if the lesser does.
+proof fn steps_keep_order(ladder: Ladder, decimals: Size, near: Number, far: Number, unit: Int) {
+  require unit <= near.exponent, unit <= far.exponent
+  require near.digits.size > 0, near.size_in(unit) <= far.size_in(unit)
+  claim ladder.step_for(near, decimals) <= ladder.step_for(far, decimals)
+
+  first_places_keep_order(near, far, unit)
+  if near.end() == far.end() and adds_digit(near.digits, decimals + 3) {
+    larger_carries_too(near, far, decimals + 3, unit)
+  }
+}
+
 proof fn distances_keep_order(format: Format, near: Number, far: Number, unit: Int) {
   require format.notation is not :scientific, near.is_negative == far.is_negative
   require format.reading(near) returns _, format.reading(far) returns _
-  require unit <= near.exponent, unit <= far.exponent, unit <= format.scale - format.decimals
+  require unit <= near.exponent,
+    unit <= far.exponent,
+    unit <= format.place_for(near),
+    unit <= format.place_for(far)
   require near.digits.size > 0, near.size_in(unit) <= far.size_in(unit)
+  require format.fits_if_on_ladder(near)
   claim distance(format.reading(near)) <= distance(format.reading(far))
 
   first_places_keep_order(near, far, unit)
-  if format.reading(far) is not :outlier {
+  if format.notation.ladder() is some(ladder) {
+    steps_keep_order(ladder, format.decimals, near, far, unit)
+  }
+
+  if format.reading(far) is not :outlier and format.place_for(near) == format.place_for(far) {
     rounding_keeps_order(near, far, format.round(near), format.round(far), unit)
   }
 }
 
 // In scientific notation, the two may be rounded at different places. Both get the same number of
-// digits, so the one at the higher place is larger, and that can only be `far`.
+// digits, so the one at the higher place is larger, and that can only be `far`. On a ladder, the
+// one on the lower step shows less than 1000, and the other at least 1.
 proof fn sizes_keep_order(format: Format, near: Number, far: Number, unit: Int) {
   require format.round(near) returns _, format.round(far) returns _
   require unit <= near.exponent, unit <= far.exponent
@@ -81,6 +102,10 @@ proof fn sizes_keep_order(format: Format, near: Number, far: Number, unit: Int) 
 
   (inner, outer) = (format.round(near), format.round(far))
   first_places_keep_order(near, far, unit)
+  if format.notation.ladder() is some(ladder) {
+    steps_keep_order(ladder, format.decimals, near, far, unit)
+  }
+
   if inner.exponent == outer.exponent {
     rounding_keeps_order(near, far, inner, outer, unit)
   } else if inner.exponent > outer.exponent {
@@ -92,6 +117,7 @@ proof fn sizes_keep_order(format: Format, near: Number, far: Number, unit: Int) 
 
 // A cell's text ranks as its reading does, except that ~0 has no sign.
 proof fn ranking(format: Format, value: Number) {
+  require format.keeps_room_for(value)
   require format.cell(value) returns _, format.reading(value) returns _, format.note() returns _
   require value.digits.size > 0 or format.reading(value) is :number(_)
 
@@ -111,6 +137,7 @@ proof fn figures_keep_order(low: Number, high: Number) {
 
 proof fn text_keeps_order(format: Format, lesser: Number, larger: Number) {
   require is_at_most(lesser, larger), format.note() returns _
+  require format.keeps_room_for(lesser), format.keeps_room_for(larger)
   require format.cell(lesser) returns _, format.cell(larger) returns _
   require may_show(format, lesser), may_show(format, larger)
   claim not looks_smaller(format.cell(larger).text, format.cell(lesser).text, format.note())
@@ -125,9 +152,11 @@ proof fn text_keeps_order(format: Format, lesser: Number, larger: Number) {
   if format.notation is not :scientific { marks_keep_order(format, lesser, larger) }
 }
 
-// A chosen format never marks zero, nor any value in scientific notation.
+// A chosen format never marks zero, nor any value in scientific notation, and never sets apart one
+// that's on its ladder.
 spec fn may_show(format: Format, value: Number) -> Bool {
-  format.reading(value) returns _
+  format.fits_if_on_ladder(value)
+    and format.reading(value) returns _
     and (format.reading(value) is :number(_)
       or value.digits.size > 0 and format.notation is not :scientific)
 }

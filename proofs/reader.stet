@@ -5,7 +5,7 @@ part of reader
 pub proof fn splitting(numeral: [u8], suffix: [u8], padding: [u8]) {
   require is_numeric(numeral), numeral.size > 0, is_suffix(suffix)
   require every byte in padding { byte == ' ' }
-  require suffix.size > 0 or padding.size == 0
+  require suffix.size > 0 or padding.size <= 1
 
   spec text = numeral + suffix + padding
   claim suffix_start(text) == numeral.size
@@ -14,7 +14,7 @@ pub proof fn splitting(numeral: [u8], suffix: [u8], padding: [u8]) {
 
 // Spaces, < and > in front of a figure don't change it.
 pub proof fn leading(lead: [u8], text: [u8], note: Text?) {
-  require every byte in lead { is_lead(byte) }
+  require text.size > 0, every byte in lead { is_lead(byte) }
   claim suffix_start(lead + text) == lead.size + suffix_start(text)
   claim numeral_in(lead + text) == numeral_in(text)
   claim figure_in(lead + text, note) == figure_in(text, note)
