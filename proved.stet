@@ -1,13 +1,14 @@
-// The rule about order, which compares two cells. This file is only here for its proofs.
+// The rule about order, which compares two cells, and the rules about a ladder's steps. This file
+// is only here for its proofs.
 
-part proofs/order
+part proofs/order, proofs/steps
 
 import decimal { Unbounded }
-import ./cells { Format, Notation, Reading }
-import ./ladder { Ladder }
+import ./cells { Cell, Format, Notation, Reading }
+import ./ladder { Ladder, rounds_to_thousands }
 import ./narrow
-import ./reader { Figure, looks_smaller, mark_in, rank }
-import ./number { Number, adds_digit, larger_carries_too, rounds_to, size_bounds }
+import ./reader { Figure, figure_in, looks_smaller, mark_in, rank }
+import ./number { Number, adds_digit, larger_carries_too, length_bounds, rounds_to, size_bounds }
 
 // In a column that `fit` returns, a larger value's text never reads as smaller than a lesser one's.
 pub proof fn cells_keep_order(
@@ -65,6 +66,46 @@ pub proof fn marks_keep_order(format: Format, lesser: Number, larger: Number) {
   comparing_in(lesser, larger, unit)
   if lesser.sign() > 0 { distances_keep_order(format, lesser, larger, unit) }
   if larger.sign() < 0 { distances_keep_order(format, larger, lesser, unit) }
+}
+
+// A column in a notation with a ladder has no note, and every cell keeps to that ladder.
+pub proof fn cells_keep_to_the_ladder(
+  values: [Unbounded],
+  width: Int,
+  notations: [Notation],
+  row: Size,
+) {
+  require row < values.size, Number.of(values[row]) returns _
+
+  spec value = Number.of(values[row])
+  claim if narrow.fit(values, width, notations) returns column {
+    (cell, decimals) = (column.cells[row], column.format.decimals)
+    match column.format.notation {
+      :metric => column.note is none and keeps_to_steps(cell, value, decimals, lowest: -30, top: 30)
+      :compact => column.note is none and keeps_to_steps(cell, value, decimals, lowest: 0, top: 12)
+      else => true
+    }
+  }
+
+  if narrow.fit(values, width, notations) returns column
+      and column.format.notation.ladder() is some(ladder) {
+    text_keeps_to_steps(column.format, ladder, value)
+  }
+}
+
+// Only the top step shows 1000 or more, and only the lowest a nonzero size under 1. Zero is on the
+// bare step. A value is only marked if it rounds to zero on the lowest, or is off the top.
+spec fn keeps_to_steps(cell: Cell, value: Number, decimals: Int, lowest: Int, top: Int) -> Bool {
+  match cell.kind {
+    :number => {
+      figure = figure_in(cell.text, none) else return false
+      (size, step) = (figure.count.abs(), figure.place + decimals)
+      (size < pow10(decimals + 3) or step == top)
+        and (size >= pow10(decimals) or step == if size == 0 { 0 } else { lowest })
+    }
+    :too_small => value.rounded_length(lowest - decimals) == 0
+    :outlier => rounds_to_thousands(value, top, decimals)
+  }
 }
 
 spec fn is_at_most(a: Number, b: Number) -> Bool {
