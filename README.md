@@ -36,11 +36,33 @@ Values are std's exact `decimal.Unbounded`, of any size. Make them with `Unbound
 | `:prefix` | `1.23M` and `0.02M` | The same SI prefix in every cell |
 | `:exponent` | `1.23e6` and `0.02e6` | The same exponent in every cell |
 | `:scientific` | `1.23e6` and `2.00e4` | Each cell has its own exponent. Permit it for values that no one scale can hold. |
+| `:metric` | `1.23M` and `20.00k` | Each cell has its own SI prefix, from q to Q |
+| `:compact` | `1.23M` and `20.00K` | Each cell has its own K, M, B or T |
 
-Always show `column.note` if there is one. If you have no room for it, permit only the last three notations.
+Always show `column.note` if there is one. If you have no room for it, leave out `:plain` and `:grouped`.
+
+### A suffix for each cell
+If a column runs from fractions to billions, permit `:metric` for measurements, such as bytes or seconds, and `:compact` for money or people. In a width of 7:
+
+```text
+      Value    [:prefix]    [:metric]   [:compact]
+       0.25          0.3      250.00m        0.25
+        312        312.0      312.00       312.00
+       4096       4096.0        4.10k        4.10K
+      18200      18200.0       18.20k       18.20K
+51000000000          >>>       51.00G       51.00B
+```
+
+They compete with any other notations that you list. So `[:compact, :grouped]` still gives a shared scale where that tells more values apart.
+
+Each has a *ladder* of steps, 1,000 apart. The step for ones is *bare*, with no suffix, and it's the lowest in `:compact`.
+- A value goes on the highest step that its size reaches, or else on the lowest. Zero is on the bare step. If rounding makes 1000, it's written as 1 on the next step, so `1.0M` and never `1000.0K`.
+- The top step takes more digits instead, as in `2000.0T`. A value whose size rounds to 1000 or more there is *off the ladder*. No other value is ever set apart, so if one doesn't fit, that format won't do.
+- If any value is on a step with a suffix, even one that's shown as a mark, the numbers and bounds on the bare step end in a space. Don't trim it, since it lines up the points.
+- The bound for a value that's too small is on the lowest step, as in `<0.01` or `>-0.1q`.
 
 ## Cells
-There's one cell for each value, in the same order, padded to exactly the width. `column.format` has the chosen `notation`, `scale` (a power of ten) and `decimals`.
+There's one cell for each value, in the same order, padded to exactly the width. `column.format` has the chosen `notation`, `scale` (a power of ten, or 0 if each cell has its own) and `decimals`.
 
 | `cell.kind` | `cell.text` | Meaning |
 |-|-|-|
@@ -65,16 +87,17 @@ The formats that remain are compared as follows. Each line only breaks a tie in 
 
 There's one exception. If the winner marks every nonzero ordinary value as too small, it also has to have more pairs of rows whose cells differ than the best remaining format that doesn't, or that one is used. So in a width of 7, the values 5, 5 and 1e9 show as `5`, `5` and `>>>` under `:grouped`.
 
-With a width of 7 and every notation, 100 rows take about 0.2 ms, and a million about 3 s. Tiny values of both signs can add half as much again, since more formats have to be compared. Where the values could fill a much greater width, the time grows with about its square or cube. A thousand floats spread from 1e-300 to 1e300 take about 4 ms in a width of 7, 0.2 s in 80, and 4 s in 320.
+With a width of 7 and every notation, 100 rows take about 0.2 ms, and a million about 3 s. Tiny values of both signs can add half as much again, since more formats have to be compared. Where the values could fill a much greater width, the time grows with about its square or cube. A thousand floats spread from 1e-300 to 1e300 take about 5 ms in a width of 7, 0.3 s in 80, and 5 s in 320. With `:metric` or `:compact` alone, a million rows take just over 1 s in a width of 7, and a million such floats take 5 s in 80.
 
 ## What's proved, and what's only tested
 These are proved for every column that `fit` returns. They're about the text of the cells and the note, read as reader.stet says, which shares nothing with the code that writes them.
-- There's a cell for each value, exactly as many characters long as the width. They all come from one format, in a permitted notation, and have no comma, prefix or exponent that belongs to another.
-- A number, with its prefix or exponent and the note applied, is its value rounded to the last digit shown. The numbers all have the same count of decimals, and their points line up.
-- A value that isn't zero never shows as zero. It's marked as too small exactly when it would round to zero. A bound such as `<0.01` is true of it, at the column's scale.
+- There's a cell for each value, exactly as many characters long as the width. They all come from one format, in a permitted notation, and have no comma, suffix or exponent that belongs to another.
+- A number, with its suffix or exponent and the note applied, is its value rounded to the last digit shown. The numbers all have the same count of decimals, and their points line up.
+- A value that isn't zero never shows as zero. It's marked as too small exactly when it would round to zero. A bound such as `<0.01` is true of it, at the column's scale or on the ladder's lowest step.
 - A larger value never reads as smaller than a lesser one, marks included (proved.stet). Here `~0` counts as level with zero.
 - A value is only set apart if it doesn't fit in the chosen format, and is more than ten times the size of over half of the nonzero values. Its mark points the way of its sign, and its exact value is handed back once, in the order of the rows.
 - Unless the values are all zero, at least one that isn't shows as a number. Scientific notation never has marks.
+- `:metric` and `:compact` have no note, and only set a value apart if it's off the ladder. Only the top step shows 1000 or more, only the lowest shows a nonzero size under 1, and zero is on the bare step (proved.stet).
 
 Where the proofs stop:
 - They start from what std says of an `Unbounded`: its sign, the digits that it prints, and its `size()`. That those agree with the number that you made is only tested.
@@ -83,7 +106,7 @@ Where the proofs stop:
 
 These are only tested:
 - How the format is chosen, which decides whether a value is set apart. So is that a quarter of the nonzero rows show as numbers if they can, and that no two values look alike if some remaining format tells them all apart.
-- Where the commas go, that a bound lines up with the numbers, and that `~0` is only used when the bound doesn't fit.
+- Where the commas go, that a bound lines up with the numbers, that other marks are at the right edge, that a ladder keeps no room when no value has a suffix, and that `~0` is only used when the bound doesn't fit.
 - That `fit` fails only when no format will do, and doesn't panic. A width too great for the cells to fit in memory will panic.
 
-The tests read random columns back from their text, and compare them with a model that writes the column out in every format. Those columns have up to 60 rows and a width of up to 24, reach every prefix, and go a little past 1e1000 and 1e-1000. Beyond that there are only examples, of which the longest has 50,001 rows.
+The tests read random columns back from their text, and compare them with a model that writes the column out in every format. Those columns have up to 60 rows and a width of up to 24, reach every prefix and every step of both ladders, and go a little past 1e1000 and 1e-1000. Beyond that there are only examples, of which the longest has 50,001 rows.

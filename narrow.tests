@@ -210,6 +210,13 @@ test "each cell has its own SI prefix, where no one scale holds the values" {
   expect column(sizes, 3, [:metric]) fails :too_narrow(3)
 }
 
+test "README's column shows its largest value on either ladder" {
+  values = "0.25 312 4096 18200 51000000000"
+  expect shown(values, 7, [:prefix]) == "|    0.3|  312.0| 4096.0|18200.0|    >>>|"
+  expect shown(values, 7, [:metric]) == "|250.00m|312.00 |  4.10k| 18.20k| 51.00G|"
+  expect shown(values, 7, [:compact]) == "|  0.25 |312.00 |  4.10K| 18.20K| 51.00B|"
+}
+
 test "compact notation keeps fractions and their bounds on the bare step" {
   expect shown("0.001 -0.001 0 0.25 120 -4500 4100000000", 7, [:compact])
     == "| <0.01 |>-0.01 |  0.00 |  0.25 |120.00 | -4.50K|  4.10B|"

@@ -24,4 +24,6 @@ fn main() {
   print_column("Latency (ms)", "12.41 12.47 13.9 830 86400000", [:grouped])
   print_column("Bytes sent", "999999700 52400000 1800000", [:prefix])
   print_column("Counts per liter", "0.00412 12.5 56000 4200000000", [:grouped, :scientific])
+  print_column("File sizes", "312 4096 950000 48000000 51000000000", [:prefix, :metric])
+  print_column("Followers", "120 4500 1250000 4100000000", [:compact])
 }
