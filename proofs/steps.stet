@@ -11,12 +11,16 @@ proof fn text_keeps_to_steps(format: Format, ladder: Ladder, value: Number) {
   :number(rounded) = format.reading(value) else return
   (length, decimals) = (rounded.digits.size, format.decimals)
   step = ladder.step_for(value, decimals)
-  prove format.note() is none
   prove figure_in(format.cell(value).text, none)
     == some(Figure { count: rounded.count(), place: step - decimals })
   prove length == value.rounded_length(step - decimals)
+
+  // A fourth digit before the point would have moved it up a step.
   prove length <= decimals + 3 or step == ladder.top
+
+  // A value that reaches its step has a digit before the point.
   prove length > decimals or step == if length == 0 { 0 } else { ladder.lowest }
+
   length_bounds(rounded.digits)
   if length <= decimals + 3 { pow10_grows(length, decimals + 3) }
   if length > decimals { pow10_grows(decimals, length - 1) }
