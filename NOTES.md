@@ -1,7 +1,7 @@
 # Notes
 
 ## Open questions about the spec
-- In `:metric`, is a value that rounds up from `m` to the bare step still "on a step with a suffix"? It's taken to be on the step where it's written, as 999.6 is when it shows as `1k`. So in a width of 3, 0.9996 and 120 show as `1` and `120`, with no room kept. Otherwise they'd be refused.
+None.
 
 ## Rules that must always hold
 1. No cell is wider than the width that I asked for, and the decimal points line up.
@@ -20,6 +20,7 @@
 - A shared scale is a power of 1,000.
 - `:prefix` and `:exponent` share one prefix or exponent down the column, so they never mix k and M.
 - In `:compact` and `:metric`, whether a value is off the ladder depends on the decimals. 999.96 trillion is off it with one decimal, and on it with two.
+- A value is on the step where it's written, so 0.9996 shown as `1` in `:metric` needs no room for a suffix.
 - An outlier is more than ten times the median size, and has no digits in its cell. It needs no gap below it: in a width of 4, the values 1.1, 1.2, 1.3, 1.4, 99.9 and 100 show 99.9 and hide 100.
 - In rule 6, a difference that one more decimal would hide doesn't count. So in a width of 4, the values 1.46, 1.54, 3 and 5000 hide 5000, though 1, 2, 3 and 5000 would all differ.
 - In rule 6, `~0` is told apart from a bound such as `<0.1`, and two cells of `~0` are alike. A bound is written wherever it fits in the chosen format.
