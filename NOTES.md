@@ -1,7 +1,8 @@
 # Notes
 
 ## Open questions about the spec
-None.
+- What should happen when a column has no room for `min_decimals`? The ticket says that it gets my count, but rules 1 and 6 to 10 outrank that. So it gets the most decimals, up to my count, that keep those rules. In a width of 7 with `:plain` and a count of 2, the values 20 and 12000 show as `20.0` and `12000.0`. They could instead stay `20` and `12000`.
+- Are the cents worth setting a far value apart? That's done wherever it breaks no rule, since the ticket says that the column gets my count. In a width of 7 with a count of 2, the values 1, 2, 3 and 50000 show as `1.00`, `2.00`, `3.00` and `>>>`, though 50000 shows with no count.
 
 ## Rules that must always hold
 1. No cell is wider than the width that I asked for, and the decimal points line up.
@@ -15,6 +16,8 @@ None.
 9. My column is accepted if any permitted format will do, even one that shows fewer rows than that.
 10. In `:compact` and `:metric`, a value is never set apart unless it's off the ladder, however much larger it is than the rest.
 11. In those two, I only see 1000 or more on the top step, and a nonzero size under 1 on the lowest.
+12. If I give no `min_decimals`, or 0, I get exactly the format that README.md's comparison chooses, and the option costs me no time.
+13. Giving `min_decimals` never takes a decimal away, and never changes the notation, the scale or the note.
 
 ## Other rules
 - A shared scale is a power of 1,000.
@@ -31,5 +34,5 @@ None.
 - Zeros at the end of an input don't ask for decimals: 2.50 is the same as 2.5.
 - With an even number of nonzero values, the median is the larger of the middle two.
 - In scientific notation, shorter exponents are padded on the right.
-- No decimal is added just to tighten a bound, so 1e-8 beside 1, 2 and 3 shows as `<1` in a width of 7.
+- No decimal is added just to tighten a bound, so 1e-8 beside 1, 2 and 3 shows as `<1` in a width of 7, unless `min_decimals` asks for more.
 - An empty column has no cells and no note.
