@@ -158,13 +158,10 @@ fn precisions(column: Survey, base: Format) -> List<Format> {
   var found = List<Format>(), least_loss = (column.ascending.size + 1, false)
   for decimals in reverse 0..=exact_decimals(column, base).clamp(0, base.width) {
     format = base.with_decimals(decimals).with_room_for(column.ascending)
-    if column.ordinary_ends.any(end => format.reading(end) is :outlier) { continue }
-    if not fits_all_on_ladder(format, column.ascending) { continue }
-    bands = Bands.of(format, column.ascending)
-    if not has_digits(format, column, bands) or has_idle_decimal(format, bands) { continue }
+    bands = bands_if_fair(format, column) else continue
+    if has_idle_decimal(format, bands) { continue }
     loss = (bands.count_outliers(), bands.merges_signs(format))
     if loss < least_loss {
-      proof holding_the_ordinary(format, column)
       found.push(format)
       least_loss = loss
     }
@@ -173,6 +170,20 @@ fn precisions(column: Survey, base: Format) -> List<Format> {
   }
 
   found
+}
+
+// What a format makes of the column, or none if it won't do.
+fn bands_if_fair(format: Format, column: Survey) -> Bands? {
+  proved require format.notation is not :scientific
+  proved require every value in column.ascending { format.keeps_room_for(value) }
+  claim result is none or is_fair_to(format, column.ascending)
+
+  if column.ordinary_ends.any(end => format.reading(end) is :outlier) { return none }
+  if not fits_all_on_ladder(format, column.ascending) { return none }
+  bands = Bands.of(format, column.ascending)
+  if not has_digits(format, column, bands) { return none }
+  proof holding_the_ordinary(format, column)
+  bands
 }
 
 // How many decimals it takes to show every value exactly.
