@@ -26,13 +26,39 @@ type Cost {
 
 Cost is Ordered
 
+pub type Decimals = Int where it >= 0
+
+// The format that the comparison chooses.
+type Winner {
+  format: Format,
+  cost: Cost,
+  // The one that cost least, if it lost for hiding the ordinary values.
+  passed_over: (Cost, Format)? = none,
+}
+
 // Returns none if no permitted format can show the values.
-pub fn best_format(values: [Number], width: Width, notations: [Notation]) -> Format? {
+pub fn best_format(
+  values: [Number],
+  width: Width,
+  notations: [Notation],
+  min_decimals: Decimals,
+) -> Format? {
   proved require every value in values { value.is_trimmed() }
   claim if result is some(format) { format.width == width and notations.has(format.notation) }
   claim if result is some(format) { is_fair_to(format, values) }
 
   column = Survey.of(values)
+  winner = try Winner.of(column, width, notations)
+  winner.with_min_decimals(min_decimals, column)
+}
+
+fn Winner.of(column: Survey, width: Width, notations: [Notation]) -> Winner? {
+  claim if result?.format is some(format) {
+    format.width == width and notations.has(format.notation)
+  }
+
+  claim if result?.format is some(format) { is_fair_to(format, column.ascending) }
+
   var ranked = List<(Cost, Format)>()
   for preference, notation in notations {
     invariant every entry in ranked { entry.1.width == width and notations.has(entry.1.notation) }
@@ -44,15 +70,44 @@ pub fn best_format(values: [Number], width: Width, notations: [Notation]) -> For
   }
 
   (least, best) = try ranked.min_by(((cost, _)) => cost)
-  if not hides_ordinary(best, column) { return best }
+  cheapest = Winner { format: best, cost: least }
+  if not hides_ordinary(best, column) { return cheapest }
 
   // A cost prefers any number of values that are too small to one outlier. By that alone, 5, 5 and
   // 1e9 would show as <1, <1 and 1.
   ranked.retain(
     ((cost, format)) => cost.is_sparse == least.is_sparse and not hides_ordinary(format, column)
   )
-  rival = (ranked.min_by(((cost, _)) => cost) else return best).1
-  if count_alike_pairs(best, values) < count_alike_pairs(rival, values) { best } else { rival }
+  (rival_cost, rival) = ranked.min_by(((cost, _)) => cost) else return cheapest
+  if makes_more_pairs_differ(best, rival, column.ascending) { return cheapest }
+  Winner { format: rival, cost: rival_cost, passed_over: (least, best) }
+}
+
+// Adds decimals up to the caller's count, or as near to it as the column has room for.
+fn Winner.with_min_decimals(self, min_decimals: Decimals, column: Survey) -> Format {
+  proved require is_fair_to(@format, column.ascending)
+  claim is_fair_to(result, column.ascending)
+  claim result.width == @format.width and result.notation == @format.notation
+
+  if @format.scale != 0 or @format.notation is :exponent | :scientific { return @format }
+  for decimals in reverse @format.decimals + 1..=min(min_decimals, @format.width) {
+    finer = @format.with_decimals(decimals).with_room_for(column.ascending)
+    if bands_if_fair(finer, column) is not none and @is_matched_by(finer, column) { return finer }
+  }
+
+  @format
+}
+
+// Whether a finer format shows the values well enough to take the winner's place. Its decimals may
+// crowd out far values, or the bounds that tell tiny values apart.
+fn Winner.is_matched_by(self, finer: Format, column: Survey) -> Bool {
+  cost = Cost.of(finer, column, @cost.preference)
+  if cost.is_sparse and not @cost.is_sparse { return false }
+  if cost.not_told_apart > @cost.not_told_apart { return false }
+
+  (least, cheapest) = @passed_over else return true
+  cost.not_told_apart <= least.not_told_apart
+    or not makes_more_pairs_differ(cheapest, finer, column.ascending)
 }
 
 // Whether even the largest ordinary value is too small to show.
@@ -60,6 +115,14 @@ fn hides_ordinary(format: Format, column: Survey) -> Bool {
   ends = column.ordinary_ends
   ends.any(end => not end.is_zero())
     and ends.all(end => end.is_zero() or format.reading(end) is :too_small)
+}
+
+fn makes_more_pairs_differ(format: Format, other: Format, values: [Number]) -> Bool {
+  proved require every value in values {
+    format.keeps_room_for(value) and other.keeps_room_for(value)
+  }
+
+  count_alike_pairs(format, values) < count_alike_pairs(other, values)
 }
 
 // How many pairs of rows have the same cell.

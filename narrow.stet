@@ -10,6 +10,7 @@ import ./number { Number }
 import ./survey { dwarfs_most }
 
 pub type Width = cells.Width
+pub type Decimals = choose.Decimals
 pub type Notation = cells.Notation
 pub type Format = cells.Format
 pub type Cell = cells.Cell
@@ -39,7 +40,15 @@ pub Problem is Shown {
 
 // Formats the values as cells of exactly `width` characters. List the notations that you like best
 // first, since that decides between formats that show the values equally well.
-pub fn fit(values: [Unbounded], width: Int, notations: [Notation]) -> Column fails Problem {
+//
+// For prices, give a `min_decimals` of 2, so that 19.9 shows as 19.90. A column gets as many of
+// those as it has room for, unless its scale isn't 0 or it's written with exponents.
+pub fn fit(
+  values: [Unbounded],
+  width: Int,
+  notations: [Notation],
+  min_decimals: Decimals = 0,
+) -> Column fails Problem {
   claim (fails :no_notations) == notations.is_empty()
 
   claim if succeeds { result.cells.size == values.size }
@@ -124,7 +133,7 @@ pub fn fit(values: [Unbounded], width: Int, notations: [Notation]) -> Column fai
   if width < 1 { fail :too_narrow(width) }
 
   numbers = exact_numbers(values)
-  format = choose.best_format(numbers, width, notations) else fail :too_narrow(width)
+  format = choose.best_format(numbers, width, notations, min_decimals) else fail :too_narrow(width)
   shown = numbers.map(number => format.cell(number))
   var outliers = List<Outlier>()
   for index, cell in shown {

@@ -1,12 +1,12 @@
 import ./helpers { exact }
 
-fn column(values: Str, width: Int, notations: [Notation]) -> Column {
-  fit(values.words().map(exact), width, notations)
+fn column(values: Str, width: Int, notations: [Notation], min_decimals: Decimals = 0) -> Column {
+  fit(values.words().map(exact), width, notations, min_decimals)
 }
 
 // The cells between bars, and then the note.
-fn shown(values: Str, width: Int, notations: [Notation]) -> Text {
-  fitted = column(values, width, notations)
+fn shown(values: Str, width: Int, notations: [Notation], min_decimals: Decimals = 0) -> Text {
+  fitted = column(values, width, notations, min_decimals)
   "|{fitted.cells.map(cell => cell.text).join("|")}|{fitted.note else ""}"
 }
 
@@ -264,6 +264,93 @@ test "a mark with no bound stays at the right edge, and its value's step still c
   expect shown("1e-9 1.5 2500", 4, [:compact]) == "|  ~0|1.5 |2.5K|"
   expect shown("1 2 1e1000000000000", 4, [:compact]) == "|  1 |  2 | >>>|"
   expect shown("1e-1000000000000 1 2", 2, [:metric]) == "|~0|1 |2 |"
+}
+
+test "prices keep their cents, and the format says so" {
+  expect shown("19.90 5.50 120", 7, [:grouped], min_decimals: 2) == "|  19.90|   5.50| 120.00|"
+  format = column("19.90 5.50 120", 7, [:grouped], min_decimals: 2).format
+  expect format.notation is :grouped and format.scale == 0 and format.decimals == 2
+  expect shown("1250 -40.5 0", 10, [:grouped], min_decimals: 2)
+    == "|  1,250.00|    -40.50|      0.00|"
+  expect shown("0 0", 7, [:plain], min_decimals: 2) == "|   0.00|   0.00|"
+}
+
+test "a column that has enough decimals is as it would be with no count" {
+  prices = "19.90 5.50 120"
+  min_decimals = each(0, 1)
+  expect shown(prices, 7, [:grouped], min_decimals) == "|   19.9|    5.5|  120.0|"
+  expect column(prices, 7, [:grouped], min_decimals)
+    == fit(prices.words().map(exact), 7, [:grouped])
+  expect shown("1.459 1.5 2", 7, [:plain], min_decimals: 2) == "|  1.459|  1.500|  2.000|"
+}
+
+test "a bound goes by the decimals that are shown" {
+  expect shown("1 2 3 1e-8", 7, [:plain], min_decimals: 2) == "|   1.00|   2.00|   3.00|  <0.01|"
+  expect shown("1 2 3 1e-8", 4, [:plain], min_decimals: 2) == "|1.00|2.00|3.00|  ~0|"
+  expect shown("1e-40 1 2", 7, [:metric], min_decimals: 2) == "| <0.01q|  1.00 |  2.00 |"
+}
+
+test "a ladder gets the decimals on every step" {
+  expect shown("19.9 4500 2000000", 7, [:compact], min_decimals: 2) == "| 19.90 |  4.50K|  2.00M|"
+  expect shown("0.25 3", 8, [:metric], min_decimals: 1) == "|  250.0m|    3.0 |"
+}
+
+test "only a column with a scale of 0 gets more decimals" {
+  expect shown("1.5 20", 7, [:prefix], min_decimals: 3) == "|  1.500| 20.000|"
+  expect column("1.5 20", 7, [:prefix], min_decimals: 3).format.scale == 0
+  expect shown("1500 20000", 7, [:prefix], min_decimals: 3) == "|   1.5k|  20.0k|"
+  expect column("1500 20000", 7, [:prefix], min_decimals: 3).format.scale == 3
+  expect shown("1200000 48500000", 7, [:grouped], min_decimals: 2) == "|    1.2|   48.5|in millions"
+  expect shown("0.0000123 0.0000456", 7, [:plain], min_decimals: 2)
+    == "|   12.3|   45.6|in millionths"
+}
+
+test "a column with exponents gets no more decimals" {
+  expect shown("1500 20000", 9, [:scientific], min_decimals: 2) == "|    1.5e3|    2.0e4|"
+  expect shown("1.5 20", 9, [:exponent], min_decimals: 2) == "|    1.5e0|   20.0e0|"
+}
+
+test "a column gets only as many decimals as its ordinary values have room for" {
+  expect shown("20 12000", 8, [:plain], min_decimals: 2) == "|   20.00|12000.00|"
+  expect shown("20 12000", 7, [:plain], min_decimals: 2) == "|   20.0|12000.0|"
+  expect shown("20 12000", 7, [:grouped], min_decimals: 2) == "|     20| 12,000|"
+  expect shown("0 0", 3, [:plain], min_decimals: 2) == "|0.0|0.0|"
+  expect shown("1 -2", 7, [:plain], min_decimals: Int.max_value()) == "| 1.0000|-2.0000|"
+}
+
+test "decimals never crowd out a value that's on the ladder, or the only number" {
+  expect shown("1 2 3 120e9", 6, [:compact], min_decimals: 2) == "|  1.0 |  2.0 |  3.0 |120.0B|"
+  expect shown("1e-40 1e-40 50", 4, [:prefix], min_decimals: 2) == "|<0.1|<0.1|50.0|"
+}
+
+test "decimals may set a far value apart, if as many values are still told apart" {
+  expect shown("1 2 3 50000", 7, [:plain], min_decimals: 2) == "|   1.00|   2.00|   3.00|    >>>|"
+  expect column("1 2 3 50000", 7, [:plain], min_decimals: 2).outliers
+    == [Outlier { index: 3, value: exact("50000") }]
+  expect shown("1 2 3 50000 60000", 7, [:plain], min_decimals: 2)
+    == "|    1.0|    2.0|    3.0|50000.0|60000.0|"
+}
+
+test "the added decimals are the value's own digits" {
+  expect shown("1.11 2.22 3.335 0.04 5000", 4, [:plain]) == "|   1|   2|   3|  <1|5000|"
+  expect shown("1.11 2.22 3.335 0.04 5000", 4, [:plain], min_decimals: 2)
+    == "|1.11|2.22|3.34|0.04| >>>|"
+}
+
+test "decimals don't make tiny values of both signs alike" {
+  expect shown("1 2 3 1e-9 -1e-9", 4, [:plain], min_decimals: 2) == "| 1.0| 2.0| 3.0|<0.1|  ~0|"
+}
+
+test "decimals don't make a column sparse" {
+  expect shown("1e-40 ".repeat(5) + "5 500 500", 5, [:prefix], min_decimals: 2)
+    == "| <0.1".repeat(5) + "|  5.0|500.0|500.0|"
+}
+
+test "decimals don't make two values alike, if a format that was passed over tells them all apart" {
+  // In thousands, these are <1, 1499, 1501 and >>>. With a decimal, two of them would be 1.5M.
+  values = "1 ".repeat(5) + "1499000 1501000 2e15"
+  expect shown(values, 5, [:plain, :compact], min_decimals: each(0..=2))
+    == "|   1 ".repeat(5) + "|   1M|   2M|2000T|"
 }
 
 test "a long, dense column keeps every difference, and sets its one outlier apart" {
