@@ -90,7 +90,10 @@ fn Winner.with_min_decimals(self, min_decimals: Decimals, column: Survey) -> For
   claim result.width == @format.width and result.notation == @format.notation
 
   if @format.scale != 0 or @format.notation is :exponent | :scientific { return @format }
-  for decimals in reverse @format.decimals + 1..=min(min_decimals, @format.width) {
+
+  // An empty column has room for as many as a format can hold.
+  room = if column.ascending.is_empty() { Size.largest() } else { @format.width }
+  for decimals in reverse @format.decimals + 1..=min(min_decimals, room) {
     finer = @format.with_decimals(decimals).with_room_for(column.ascending)
     if bands_if_fair(finer, column) is not none and @is_matched_by(finer, column) { return finer }
   }

@@ -318,9 +318,25 @@ test "a column gets only as many decimals as its ordinary values have room for" 
   expect shown("1 -2", 7, [:plain], min_decimals: Int.max_value()) == "| 1.0000|-2.0000|"
 }
 
+test "an empty column has room for any count" {
+  expect column("", 3, [:plain], min_decimals: 8).format.decimals == 8
+  expect column("", 3, [each(Notation.all)], min_decimals: Int.max_value()).cells.is_empty()
+}
+
 test "decimals never crowd out a value that's on the ladder, or the only number" {
   expect shown("1 2 3 120e9", 6, [:compact], min_decimals: 2) == "|  1.0 |  2.0 |  3.0 |120.0B|"
   expect shown("1e-40 1e-40 50", 4, [:prefix], min_decimals: 2) == "|<0.1|<0.1|50.0|"
+}
+
+test "a value has to fit on the step that the added decimals put it on" {
+  expect shown("995 600 409 -999990 -999.997e12", 7, [:compact], min_decimals: 2)
+    == "| 995.0 | 600.0 | 409.0 |  -1.0M|    <<<|"
+  expect shown("1 2 3 -999.999e12", 8, [:compact], min_decimals: 3)
+    == "|   1.00 |   2.00 |   3.00 |     <<<|"
+}
+
+test "a tiny value has to fit, if the added decimals make it a number" {
+  expect shown("2 -0.01", 4, [:compact], min_decimals: 2) == "| 2.0|  ~0|"
 }
 
 test "decimals may set a far value apart, if as many values are still told apart" {

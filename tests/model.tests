@@ -2,7 +2,9 @@
 // It shows that the package's search never skips a format that would have won.
 
 import narrow { Cell, Kind, Notation }
-import ./samples { Sample, compact_letters, max_digits, prefix_letters, ten_to }
+import ./samples {
+  Sample, compact_letters, each_with_min_decimals, max_digits, prefix_letters, ten_to,
+}
 
 // A format for values that are counts of 10^`unit`.
 data Choice { notation: Notation, scale: Int, decimals: Int, unit: Int }
@@ -262,11 +264,38 @@ fn best_choice(sample: Sample) -> Choice? {
     .map(entry => entry.1)
 
   best = try ranked.first()
+  winner = pick_winner(sample, ordinary, best, ranked)
+  if winner.scale != 0 or winner.notation is :exponent | :scientific { return winner }
+
+  // It gets the most decimals, up to the count, with which it's still among the remaining formats
+  // and keeps rule 6 of NOTES.md.
+  for decimals in reverse winner.decimals + 1..=sample.min_decimals {
+    finer = Choice { ..winner, decimals }
+    if sample.values.is_empty() { return finer }
+    if not ranked.has(finer) or tells_more_apart(winner, finer, sample) { continue }
+    if tells_more_apart(best, finer, sample) and has_more_differing_pairs(best, finer, sample) {
+      continue
+    }
+
+    return finer
+  }
+
+  winner
+}
+
+fn pick_winner(sample: Sample, ordinary: [i128], best: Choice, ranked: [Choice]) -> Choice {
   usual = ranked.first_where(
     choice => not hides_ordinary(sample.values, ordinary, choice.cells(sample))
   ) else return best
-  gain = count_differing_pairs(best.cells(sample)) - count_differing_pairs(usual.cells(sample))
-  if gain > 0 { best } else { usual }
+  if has_more_differing_pairs(best, usual, sample) { best } else { usual }
+}
+
+fn has_more_differing_pairs(a: Choice, b: Choice, sample: Sample) -> Bool {
+  count_differing_pairs(a.cells(sample)) > count_differing_pairs(b.cells(sample))
+}
+
+fn tells_more_apart(a: Choice, b: Choice, sample: Sample) -> Bool {
+  a.told_apart(sample.values, a.cells(sample)) > b.told_apart(sample.values, b.cells(sample))
 }
 
 fn check_choice(sample: Sample) {
@@ -309,6 +338,14 @@ test "5,000 fixed stepped columns get the best format" {
 }
 
 test "every stepped column gets the best format" (seed: u64) { check_choice(Sample.stepped(seed)) }
+
+test "3,000 fixed columns of prices get the best format" {
+  check_choice(Sample.priced(u64(each(0..3000))))
+}
+
+test "every column with a count of decimals gets the best format" (seed: u64) {
+  check_choice(each_with_min_decimals(seed))
+}
 
 // If any format tells every value apart, and hides none but those far beyond the rest, the column
 // is accepted. No two values look alike, unless that format is sparse and the column's isn't. This
@@ -373,4 +410,10 @@ test "every column shows a quarter of its nonzero rows where a format can" (seed
   check_not_blanked_out(
     each(Sample.new(seed), Sample.layered(seed), Sample.lopsided(seed), Sample.stepped(seed))
   )
+}
+
+test "a count of decimals costs 1,000 fixed columns no difference, and blanks none out" {
+  sample = Sample.priced(u64(each(0..1000)))
+  check_no_needless_loss(sample)
+  check_not_blanked_out(sample)
 }

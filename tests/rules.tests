@@ -2,7 +2,9 @@
 // never mislead.
 
 import narrow { Column, Notation }
-import ./samples { Sample, compact_letters, max_digits, prefix_letters, ten_to }
+import ./samples {
+  Sample, compact_letters, each_with_min_decimals, max_digits, prefix_letters, ten_to,
+}
 
 // What a cell's text says: `count` steps of 10^(`power` - `decimals`).
 data Figure { count: i128, power: Int, decimals: Int }
@@ -167,6 +169,62 @@ test "2,000 fixed large columns never mislead" { check_rules(Sample.large(u64(ea
 test "5,000 fixed stepped columns never mislead" { check_rules(Sample.stepped(u64(each(0..5000)))) }
 
 test "no column misleads" (seed: u64) { check_rules(any_sample(seed)) }
+
+test "3,000 fixed columns of prices never mislead" {
+  check_rules(Sample.priced(u64(each(0..3000))))
+}
+
+test "no column with a count of decimals misleads" (seed: u64) {
+  check_rules(each_with_min_decimals(seed))
+}
+
+// A count only adds decimals. A column that it's meant for only falls short of it if some number or
+// bound has no room for one more.
+fn check_count(sample: Sample) {
+  (with_count, without) = (sample.fit(), Sample { ..sample, min_decimals: 0 }.fit())
+  expect (with_count is none) == (without is none)
+  (some(after), some(before)) = (with_count, without) else return
+  (format, usual) = (after.format, before.format)
+  if usual.scale != 0
+      or usual.notation is :exponent | :scientific
+      or usual.decimals >= sample.min_decimals {
+    expect after == before
+    return
+  }
+
+  expect format.notation == usual.notation and format.scale == 0 and after.note == before.note
+  expect usual.decimals <= format.decimals <= sample.min_decimals
+  if format.decimals < sample.min_decimals {
+    expect List.filled_by(after.cells.size, row => is_full(after, row, sample)).has(true)
+  }
+}
+
+// Whether a cell may have no room for another decimal. On a ladder, a value that was rounded up to
+// a step or off the top may drop back, as 1.0 does to 999.99m.
+fn is_full(column: Column, row: Int, sample: Sample) -> Bool {
+  (cell, size, decimals) = (column.cells[row], sample.values[row].abs(), column.format.decimals)
+  if cell.kind is :outlier {
+    return ladder_of(column) is some(ladder) and "{size}".size + sample.unit <= ladder.top + 3
+  }
+
+  var needed = if decimals == 0 { ".0".size } else { 1 }
+  if cell.kind is :number and ladder_of(column) is not none {
+    shown = figure(column, row)
+    is_rounded_up = shown.amount(sample.unit).abs() > size
+    if is_rounded_up and shown.count.abs() == ten_to(decimals) { needed += "99m".size }
+  }
+
+  // A value with no room for its bound has none to become a number either.
+  cell.text.contains("~") or not cell.text.starts_with(" ".repeat(needed))
+}
+
+test "3,000 fixed columns of prices get their count if they have room" {
+  check_count(Sample.priced(u64(each(0..3000))))
+}
+
+test "every column gets its count if it has room" (seed: u64) {
+  check_count(each_with_min_decimals(seed))
+}
 
 test "four characters are always enough for plain or grouped digits" (seed: u64) {
   sample = Sample { ..any_sample(seed), width: 4, notations: [each(:plain, :grouped)] }

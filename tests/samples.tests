@@ -12,7 +12,13 @@ pub const prefix_letters = "qryzafpnµm kMGTPEZYRQ"
 pub const compact_letters = " KMBT"
 
 // The values are counts of 10^`unit`, and have at most `max_digits` digits.
-pub data Sample { values: List<i128>, unit: Int, width: Int, notations: List<Notation> }
+pub data Sample {
+  values: List<i128>,
+  unit: Int,
+  width: Int,
+  notations: List<Notation>,
+  min_decimals: Int = 0,
+}
 
 pub const max_digits = 36
 
@@ -150,6 +156,45 @@ pub fn Sample.stepped(seed: u64) -> Sample {
   Sample { values, unit: first_step - 12, width: 1 + rng.below(10), notations }
 }
 
+// Short prices, some repeated, with a least count of decimals that there's often no room for. Some
+// strays are tiny, and some just fit the width, with no scale or on the top step of a ladder.
+pub fn Sample.priced(seed: u64) -> Sample {
+  var rng = random.new(seed)
+  width = 3 + rng.below(7)
+  negatives_in_three = rng.below(3)
+
+  var values = List<i128>()
+  for _ in 0..1 + rng.below(6) {
+    size = match rng.below(8) {
+      0 | 1 => rng.below(10) * ten_to(rng.below(9))
+      2 | 3 => (1 + rng.below(9)) * ten_to(8 + width - rng.below(3))
+      4 => (1 + rng.below(9)) * ten_to(19 + width - rng.below(3))
+      else => (1 + rng.below(20)) * ten_to(9 - rng.below(2))
+    }
+
+    for _ in 0..1 + rng.below(1 + rng.below(8)) {
+      values.push(if rng.below(3) < negatives_in_three { -size } else { size })
+    }
+  }
+
+  notations = some_notations(edit rng, at_most: 2)
+  Sample { values, unit: -9, width, notations, min_decimals: 1 + rng.below(4) }
+}
+
+// Each kind of column, with a least count of decimals that may be more than its width.
+pub fn each_with_min_decimals(seed: u64) -> Sample {
+  sample = each(
+    Sample.new(seed),
+    Sample.large(seed),
+    Sample.layered(seed),
+    Sample.lopsided(seed),
+    Sample.stepped(seed),
+    Sample.priced(seed),
+  )
+  var rng = random.new(~seed)
+  Sample { ..sample, min_decimals: 1 + rng.below(sample.width + 1) }
+}
+
 fn some_notations(edit rng: random.Rng, at_most: Int) -> List<Notation> {
   var notations: List<Notation> = Notation.all
   rng.shuffle(edit notations)
@@ -159,5 +204,5 @@ fn some_notations(edit rng: random.Rng, at_most: Int) -> List<Notation> {
 
 pub fn Sample.fit(self) -> Column? {
   values = @values.map(value => Unbounded.read("{value}e{@unit}") else panic("it's a number"))
-  narrow.fit(values, @width, @notations) catch :too_narrow(_) { return none }
+  narrow.fit(values, @width, @notations, @min_decimals) catch :too_narrow(_) { return none }
 }
