@@ -238,8 +238,9 @@ fn precisions(column: Survey, base: Format) -> List<Format> {
   found
 }
 
-// What a format makes of the column, or none if it won't do.
-fn bands_if_fair(format: Format, column: Survey) -> Bands? {
+// What a format makes of the column, or none if it won't do. Short columns are slower without
+// `inline`.
+inline fn bands_if_fair(format: Format, column: Survey) -> Bands? {
   proved require format.notation is not :scientific
   proved require every value in column.ascending { format.keeps_room_for(value) }
   claim result is none or is_fair_to(format, column.ascending)
