@@ -57,7 +57,7 @@ fn Winner.of(column: Survey, width: Width, notations: [Notation]) -> Winner? {
     format.width == width and notations.has(format.notation)
   }
 
-  claim if result?.format is some(format) { is_fair_to(format, column.ascending) }
+  claim if result is some(winner) { winner.suits(column.ascending) }
 
   var ranked = List<(Cost, Format)>()
   for preference, notation in notations {
@@ -85,7 +85,7 @@ fn Winner.of(column: Survey, width: Width, notations: [Notation]) -> Winner? {
 
 // Adds decimals up to the caller's count, or as near to it as the column has room for.
 fn Winner.with_min_decimals(self, min_decimals: Decimals, column: Survey) -> Format {
-  proved require is_fair_to(@format, column.ascending)
+  proved require @suits(column.ascending)
   claim is_fair_to(result, column.ascending)
   claim result.width == @format.width and result.notation == @format.notation
 
@@ -104,6 +104,8 @@ fn Winner.with_min_decimals(self, min_decimals: Decimals, column: Survey) -> For
 // Whether a finer format shows the values well enough to take the winner's place. Its decimals may
 // crowd out far values, or the bounds that tell tiny values apart.
 fn Winner.is_matched_by(self, finer: Format, column: Survey) -> Bool {
+  proved require @suits(column.ascending), is_fair_to(finer, column.ascending)
+
   cost = Cost.of(finer, column, @cost.preference)
   if cost.is_sparse and not @cost.is_sparse { return false }
   if cost.not_told_apart > @cost.not_told_apart { return false }
@@ -314,6 +316,11 @@ pub spec fn is_fair_to(format: Format, values: [Number]) -> Bool {
         and format.keeps_room_for(value)
     }
   }
+}
+
+spec fn Winner.suits(self, values: [Number]) -> Bool {
+  is_fair_to(@format, values)
+    and if @passed_over is some((_, cheapest)) { is_fair_to(cheapest, values) }
 }
 
 // Unless the values are all zero, one that isn't shows as a number.

@@ -6,7 +6,7 @@ part proofs/order, proofs/steps
 import decimal { Unbounded }
 import ./cells { Cell, Format, Notation, Reading }
 import ./ladder { Ladder, rounds_to_thousands }
-import ./narrow
+import ./narrow { Decimals }
 import ./reader { Figure, figure_in, looks_smaller, mark_in, rank }
 import ./number { Number, adds_digit, larger_carries_too, length_bounds, rounds_to, size_bounds }
 
@@ -15,6 +15,7 @@ pub proof fn cells_keep_order(
   values: [Unbounded],
   width: Int,
   notations: [Notation],
+  min_decimals: Decimals,
   low: Size,
   high: Size,
 ) {
@@ -22,11 +23,11 @@ pub proof fn cells_keep_order(
   require Number.of(values[low]) returns _, Number.of(values[high]) returns _
   require is_at_most(Number.of(values[low]), Number.of(values[high]))
 
-  claim if narrow.fit(values, width, notations) returns column {
+  claim if narrow.fit(values, width, notations, min_decimals) returns column {
     not looks_smaller(column.cells[high].text, column.cells[low].text, column.note)
   }
 
-  if narrow.fit(values, width, notations) returns column {
+  if narrow.fit(values, width, notations, min_decimals) returns column {
     text_keeps_order(column.format, Number.of(values[low]), Number.of(values[high]))
   }
 }
@@ -73,12 +74,13 @@ pub proof fn cells_keep_to_the_ladder(
   values: [Unbounded],
   width: Int,
   notations: [Notation],
+  min_decimals: Decimals,
   row: Size,
 ) {
   require row < values.size, Number.of(values[row]) returns _
 
   spec value = Number.of(values[row])
-  claim if narrow.fit(values, width, notations) returns column {
+  claim if narrow.fit(values, width, notations, min_decimals) returns column {
     (cell, decimals) = (column.cells[row], column.format.decimals)
     match column.format.notation {
       :metric => column.note is none and keeps_to_steps(cell, value, decimals, lowest: -30, top: 30)
@@ -87,7 +89,7 @@ pub proof fn cells_keep_to_the_ladder(
     }
   }
 
-  if narrow.fit(values, width, notations) returns column
+  if narrow.fit(values, width, notations, min_decimals) returns column
       and column.format.notation.ladder() is some(ladder) {
     text_keeps_to_steps(column.format, ladder, value)
   }
