@@ -47,6 +47,13 @@ pub fn best_format(
   claim if result is some(format) { format.width == width and notations.has(format.notation) }
   claim if result is some(format) { is_fair_to(format, values) }
 
+  // The count plays no part in the comparison.
+  claim Winner.of(Survey.of(values), width, notations) returns _
+  claim match Winner.of(Survey.of(values), width, notations) {
+    some(usual) => result is some(format) and only_adds_decimals(format, usual.format, min_decimals)
+    none => result is none
+  }
+
   column = Survey.of(values)
   winner = try Winner.of(column, width, notations)
   winner.with_min_decimals(min_decimals, column)
@@ -87,7 +94,7 @@ fn Winner.of(column: Survey, width: Width, notations: [Notation]) -> Winner? {
 fn Winner.with_min_decimals(self, min_decimals: Decimals, column: Survey) -> Format {
   proved require @suits(column.ascending)
   claim is_fair_to(result, column.ascending)
-  claim result.width == @format.width and result.notation == @format.notation
+  claim only_adds_decimals(result, @format, min_decimals)
 
   if @format.scale != 0 or @format.notation is :exponent | :scientific { return @format }
 
@@ -316,6 +323,15 @@ pub spec fn is_fair_to(format: Format, values: [Number]) -> Bool {
         and format.keeps_room_for(value)
     }
   }
+}
+
+spec fn only_adds_decimals(format: Format, usual: Format, min_decimals: Int) -> Bool {
+  if usual.scale != 0 or usual.notation is :exponent | :scientific { return format == usual }
+  format == usual
+    or format.width == usual.width
+      and format.notation == usual.notation
+      and format.scale == 0
+      and usual.decimals < format.decimals <= min_decimals
 }
 
 spec fn Winner.suits(self, values: [Number]) -> Bool {

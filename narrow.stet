@@ -51,6 +51,16 @@ pub fn fit(
 ) -> Column fails Problem {
   claim (fails :no_notations) == notations.is_empty()
 
+  // Only the search refuses a column or decides its format, so proved.stet can compare two calls.
+  claim if width >= 1 and not notations.is_empty() {
+    exact = exact_numbers(values)
+    choose.best_format(exact, width, notations, min_decimals) returns _
+      and choose.best_format(exact, width, notations, min_decimals)
+        == if succeeds { some(result.format) } else { none }
+  } else {
+    fails
+  }
+
   claim if succeeds { result.cells.size == values.size }
   claim if succeeds {
     every cell in result.cells { cell.text.char_count() == width }

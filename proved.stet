@@ -1,5 +1,5 @@
-// The rule about order, which compares two cells, and the rules about a ladder's steps. This file
-// is only here for its proofs.
+// The rules about order and about a count of decimals, which compare two cells or two columns, and
+// the rules about a ladder's steps. This file is only here for its proofs.
 
 part proofs/order, proofs/steps
 
@@ -28,6 +28,8 @@ pub proof fn cells_keep_order(
   }
 
   if narrow.fit(values, width, notations, min_decimals) returns column {
+    chosen_format_may_show(values, width, notations, min_decimals, low)
+    chosen_format_may_show(values, width, notations, min_decimals, high)
     text_keeps_order(column.format, Number.of(values[low]), Number.of(values[high]))
   }
 }
@@ -67,6 +69,31 @@ pub proof fn marks_keep_order(format: Format, lesser: Number, larger: Number) {
   comparing_in(lesser, larger, unit)
   if lesser.sign() > 0 { distances_keep_order(format, lesser, larger, unit) }
   if larger.sign() < 0 { distances_keep_order(format, larger, lesser, unit) }
+}
+
+// A count of decimals never gets a column refused, and only adds decimals to its format.
+pub proof fn a_count_only_adds_decimals(
+  values: [Unbounded],
+  width: Int,
+  notations: [Notation],
+  min_decimals: Decimals,
+) {
+  claim if narrow.fit(values, width, notations) returns _ {
+    not (narrow.fit(values, width, notations, min_decimals) fails _)
+  }
+
+  claim if narrow.fit(values, width, notations) returns before
+      and narrow.fit(values, width, notations, min_decimals) returns after {
+    (usual, format) = (before.format, after.format)
+    is_left_alone = usual.scale != 0
+      or usual.notation is :exponent | :scientific
+      or usual.decimals >= min_decimals
+    format.notation == usual.notation
+      and format.scale == usual.scale
+      and after.note == before.note
+      and usual.decimals <= format.decimals <= max(usual.decimals, min_decimals)
+      and if is_left_alone { format == usual and after.cells == before.cells }
+  }
 }
 
 // A column in a notation with a ladder has no note, and every cell keeps to that ladder.

@@ -152,6 +152,19 @@ proof fn text_keeps_order(format: Format, lesser: Number, larger: Number) {
   if format.notation is not :scientific { marks_keep_order(format, lesser, larger) }
 }
 
+proof fn chosen_format_may_show(
+  values: [Unbounded],
+  width: Int,
+  notations: [Notation],
+  min_decimals: Decimals,
+  row: Size,
+) {
+  require row < values.size, Number.of(values[row]) returns _
+  claim if narrow.fit(values, width, notations, min_decimals) returns column {
+    may_show(column.format, Number.of(values[row]))
+  }
+}
+
 // A chosen format never marks zero, nor any value in scientific notation, and never sets apart one
 // that's on its ladder.
 spec fn may_show(format: Format, value: Number) -> Bool {
