@@ -35,4 +35,4 @@
 - With an even number of nonzero values, the median is the larger of the middle two.
 - In scientific notation, shorter exponents are padded on the right.
 - No decimal is added just to tighten a bound, so 1e-8 beside 1, 2 and 3 shows as `<1` in a width of 7, unless `min_decimals` asks for more.
-- An empty column has no cells and no note.
+- An empty column has no cells and no note. It has room for any `min_decimals`, up to the 2^56 that a format can hold.

@@ -61,6 +61,26 @@ Each has a *ladder* of steps, 1,000 apart. The step for ones is *bare*, with no 
 - If any value is on a step with a suffix, even one that's shown as a mark, the numbers and bounds on the bare step end in a space. Don't trim it, since it lines up the points.
 - The bound for a value that's too small is on the lowest step, as in `<0.01` or `>-0.1q`.
 
+## Keeping the cents
+A column has no more decimals than its values need, so prices of 19.90, 5.50 and 120 show as `19.9`, `5.5` and `120.0`. To ask for at least two, give `min_decimals`. It's a whole number from 0 up, and 0 if you leave it out.
+
+```stet
+prices = ["19.90", "5.50", "120"].map(price => Unbounded.read(price) else panic("it's a number"))
+column = narrow.fit(prices, width: 7, notations: [:grouped], min_decimals: 2)
+for cell in column.cells { Console.print(cell.text) }
+```
+```text
+  19.90
+   5.50
+ 120.00
+```
+
+The format is chosen as usual, and then gets your count if it has fewer decimals. Its notation, scale and note never change, and `column.format.decimals` is the count that's shown.
+- Only a column with a scale of 0 gets more, since the decimals of one "in millions" aren't cents. `:compact` and `:metric` get them on every step, as in `19.90` and `4.50K`. `:exponent` and `:scientific` never do.
+- A bound goes by the decimals that are shown, so `<1` becomes `<0.01`, or `~0` if that doesn't fit.
+- **Leave room for them.** If your count doesn't fit, the column gets as many as do. So in a width of 7 under `:plain`, 20 and 12000 show as `20.0` and `12000.0`.
+- A value that's far beyond the rest may be set apart to make room, so there 1, 2, 3 and 50000 show as `1.00`, `2.00`, `3.00` and `>>>`. But decimals are never added that would tell fewer values apart, or make the column sparse (see below). With 60000 as well, that column gets one decimal, and shows all five.
+
 ## Cells
 There's one cell for each value, in the same order, padded to exactly the width. `column.format` has the chosen `notation`, `scale` (a power of ten, or 0 if each cell has its own) and `decimals`.
 
@@ -87,6 +107,8 @@ The formats that remain are compared as follows. Each line only breaks a tie in 
 
 There's one exception. If the winner marks every nonzero ordinary value as too small, it also has to have more pairs of rows whose cells differ than the best remaining format that doesn't, or that one is used. So in a width of 7, the values 5, 5 and 1e9 show as `5`, `5` and `>>>` under `:grouped`.
 
+`min_decimals` plays no part in that. Where it applies, the chosen format then gets the most decimals, up to the count, with which it still will do, tells as many values apart, and isn't sparse unless it already was. If it was chosen by the exception, it also mustn't now lose to the format that it replaced, by telling fewer values apart and having fewer pairs that differ.
+
 With a width of 7 and every notation, 100 rows take about 0.2 ms, and a million about 3 s. Tiny values of both signs can add half as much again, since more formats have to be compared. Where the values could fill a much greater width, the time grows with about its square or cube. A thousand floats spread from 1e-300 to 1e300 take about 5 ms in a width of 7, 0.3 s in 80, and 5 s in 320. With `:metric` or `:compact` alone, a million rows take just over 1 s in a width of 7, and a million such floats take 5 s in 80.
 
 ## What's proved, and what's only tested
@@ -98,14 +120,16 @@ These are proved for every column that `fit` returns. They're about the text of 
 - A value is only set apart if it doesn't fit in the chosen format, and is more than ten times the size of over half of the nonzero values. Its mark points the way of its sign, and its exact value is handed back once, in the order of the rows.
 - Unless the values are all zero, at least one that isn't shows as a number. Scientific notation never has marks.
 - `:metric` and `:compact` have no note, and only set a value apart if it's off the ladder. Only the top step shows 1000 or more, only the lowest shows a nonzero size under 1, and zero is on the bare step (proved.stet).
+- Giving `min_decimals` never gets a column refused, takes a decimal away, adds more than you asked for, or changes the notation, the scale or the note. The format and the cells don't change at all if the column has enough decimals, a scale other than 0, or exponents (proved.stet).
 
 Where the proofs stop:
 - They start from what std says of an `Unbounded`: its sign, the digits that it prints, and its `size()`. That those agree with the number that you made is only tested.
 - `fit` fails with `:no_notations` exactly when the list is empty. They don't say when it fails with `:too_narrow` or panics, so they don't show that any column is accepted.
-- They don't say which format is chosen.
+- They don't say which format is chosen, or that `min_decimals` ever adds a decimal.
 
 These are only tested:
 - How the format is chosen, which decides whether a value is set apart. So is that a quarter of the nonzero rows show as numbers if they can, and that no two values look alike if some remaining format tells them all apart.
+- That a column gets `min_decimals` where it has room, and how many it gets where it doesn't.
 - Where the commas go, that a bound lines up with the numbers, that other marks are at the right edge, that a ladder keeps no room when no value has a suffix, and that `~0` is only used when the bound doesn't fit.
 - That `fit` fails only when no format will do, and doesn't panic. A width too great for the cells to fit in memory will panic.
 
