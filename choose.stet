@@ -47,12 +47,7 @@ pub fn best_format(
   claim if result is some(format) { format.width == width and notations.has(format.notation) }
   claim if result is some(format) { is_fair_to(format, values) }
 
-  // The count plays no part in the comparison.
-  claim Winner.of(Survey.of(values), width, notations) returns _
-  claim match Winner.of(Survey.of(values), width, notations) {
-    some(usual) => result is some(format) and only_adds_decimals(format, usual.format, min_decimals)
-    none => result is none
-  }
+  claim follows_the_winner(result, values, width, notations, min_decimals)
 
   column = Survey.of(values)
   winner = try Winner.of(column, width, notations)
@@ -323,6 +318,24 @@ pub spec fn is_fair_to(format: Format, values: [Number]) -> Bool {
         and format.keeps_room_for(value)
     }
   }
+}
+
+// Whether `found` is the comparison's winner, with perhaps more decimals, or none if nothing wins.
+// It's opaque, so that the other proofs about `fit` don't look into the comparison.
+pub spec fn follows_the_winner(
+  found: Format?,
+  values: [Number],
+  width: Width,
+  notations: [Notation],
+  min_decimals: Int,
+) -> Bool {
+  opaque
+  Winner.of(Survey.of(values), width, notations) returns _
+    and match Winner.of(Survey.of(values), width, notations) {
+      some(winner) =>
+        found is some(format) and only_adds_decimals(format, winner.format, min_decimals)
+      none => found is none
+    }
 }
 
 spec fn only_adds_decimals(format: Format, usual: Format, min_decimals: Int) -> Bool {

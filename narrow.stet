@@ -51,12 +51,10 @@ pub fn fit(
 ) -> Column fails Problem {
   claim (fails :no_notations) == notations.is_empty()
 
-  // Only the search refuses a column or decides its format, so proved.stet can compare two calls.
+  // Only the comparison refuses a column or decides its format, whatever the count.
   claim if width >= 1 and not notations.is_empty() {
-    exact = exact_numbers(values)
-    choose.best_format(exact, width, notations, min_decimals) returns _
-      and choose.best_format(exact, width, notations, min_decimals)
-        == if succeeds { some(result.format) } else { none }
+    found = if succeeds { some(result.format) } else { none }
+    choose.follows_the_winner(found, exact_numbers(values), width, notations, min_decimals)
   } else {
     fails
   }
