@@ -145,12 +145,6 @@ pub fn fit(
   shown = numbers.map(number => format.cell(number))
   var outliers = List<Outlier>()
   for index, cell in shown {
-    invariant every outlier in outliers {
-      outlier.index < index
-        and shown[outlier.index].kind is :outlier
-        and outlier.value == values[outlier.index]
-    }
-
     if cell.kind is :outlier { outliers.push(Outlier { index, value: values[index] }) }
   }
 

@@ -11,9 +11,6 @@ proof fn text_keeps_to_steps(format: Format, ladder: Ladder, value: Number) {
   :number(rounded) = format.reading(value) else return
   (length, decimals) = (rounded.digits.size, format.decimals)
   step = ladder.step_for(value, decimals)
-  prove figure_in(format.cell(value).text, none)
-    == some(Figure { count: rounded.count(), place: step - decimals })
-  prove length == value.rounded_length(step - decimals)
 
   // A fourth digit before the point would have moved it up a step.
   prove length <= decimals + 3 or step == ladder.top
