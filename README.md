@@ -112,7 +112,7 @@ There's one exception. If the winner marks every nonzero ordinary value as too s
 With a width of 7 and every notation, 100 rows take about 0.2 ms, and a million about 3 s. Tiny values of both signs can add half as much again, since more formats have to be compared. Where the values could fill a much greater width, the time grows with about its square or cube. A thousand floats spread from 1e-300 to 1e300 take about 5 ms in a width of 7, 0.3 s in 80, and 5 s in 320. With `:metric` or `:compact` alone, a million rows take just over 1 s in a width of 7, and a million such floats take 5 s in 80.
 
 ## What's proved, and what's only tested
-These are proved for every column that `fit` returns. They're about the text of the cells and the note, read as reader.stet says, which shares nothing with the code that writes them.
+These are proved for every column that `fit` returns. They're about what a person reads in the cells and the note. reader.stet says how that text is read, and uses none of the code that writes it.
 - There's a cell for each value, exactly as many characters long as the width. They all come from one format, in a permitted notation, and have no comma, suffix or exponent that belongs to another.
 - A number, with its suffix or exponent and the note applied, is its value rounded to the last digit shown. The numbers all have the same count of decimals, and their points line up.
 - A value that isn't zero never shows as zero. It's marked as too small exactly when it would round to zero. A bound such as `<0.01` is true of it, at the column's scale or on the ladder's lowest step.
@@ -120,16 +120,16 @@ These are proved for every column that `fit` returns. They're about the text of 
 - A value is only set apart if it doesn't fit in the chosen format, and is more than ten times the size of over half of the nonzero values. Its mark points the way of its sign, and its exact value is handed back once, in the order of the rows.
 - Unless the values are all zero, at least one that isn't shows as a number. Scientific notation never has marks.
 - `:metric` and `:compact` have no note, and only set a value apart if it's off the ladder. Only the top step shows 1000 or more, only the lowest shows a nonzero size under 1, and zero is on the bare step (proved.stet).
-- Giving `min_decimals` never gets a column refused, takes a decimal away, adds more than you asked for, or changes the notation, the scale or the note. The format and the cells don't change at all if the column has enough decimals, a scale other than 0, or exponents (proved.stet).
+- Giving `min_decimals` can only add decimals to the format, and never beyond your count. It never gets a column refused, or changes the notation, the scale or the note. A column doesn't change at all if it has enough decimals, a scale other than 0, or exponents (proved.stet). Any other column may lose a far value to `>>>`, or a bound to `~0`.
 
 Where the proofs stop:
 - They start from what std says of an `Unbounded`: its sign, the digits that it prints, and its `size()`. That those agree with the number that you made is only tested.
-- `fit` fails with `:no_notations` exactly when the list is empty. They don't say when it fails with `:too_narrow` or panics, so they don't show that any column is accepted.
-- They don't say which format is chosen, or that `min_decimals` ever adds a decimal.
+- They don't show that any column is accepted. It's proved that `fit` fails with `:no_notations` exactly when that list is empty, but not when it fails with `:too_narrow` or panics.
 
 These are only tested:
-- How the format is chosen, which decides whether a value is set apart. So is that a quarter of the nonzero rows show as numbers if they can, and that no two values look alike if some remaining format tells them all apart.
-- That a column gets `min_decimals` where it has room, and how many it gets where it doesn't.
+- Which format is chosen, and so which values are set apart or marked as too small.
+- That a quarter of the nonzero rows show as numbers if they can, and that no two values look alike if a format in the comparison tells them all apart.
+- That a column gets `min_decimals` where it has room, and how many it gets where it doesn't. Also that the added decimals never tell fewer values apart, or make the column sparse.
 - Where the commas go, that a bound lines up with the numbers, that other marks are at the right edge, that a ladder keeps no room when no value has a suffix, and that `~0` is only used when the bound doesn't fit.
 - That `fit` fails only when no format will do, and doesn't panic. A width too great for the cells to fit in memory will panic.
 
