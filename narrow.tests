@@ -347,6 +347,20 @@ test "decimals may set a far value apart, if as many values are still told apart
     == "|    1.0|    2.0|    3.0|50000.0|60000.0|"
 }
 
+test "a count never sets apart a value that shows without it" {
+  prices = "19.9 5.5 12 8 1250"
+  expect shown(prices, 7, [:grouped], min_decimals: 2)
+    == "|   19.9|    5.5|   12.0|    8.0|1,250.0|"
+  expect column(prices, 7, [:grouped], min_decimals: 2).outliers.is_empty()
+  expect shown(prices, 8, [:grouped], min_decimals: 2)
+    == "|   19.90|    5.50|   12.00|    8.00|1,250.00|"
+}
+
+test "a value that's set apart anyway doesn't stand in the way of a count" {
+  expect shown("19.9 5.5 120 4294967295", 7, [:grouped], min_decimals: 2)
+    == "|  19.90|   5.50| 120.00|    >>>|"
+}
+
 test "the added decimals are the value's own digits" {
   expect shown("1.11 2.22 3.335 0.04 5000", 4, [:plain]) == "|   1|   2|   3|  <1|5000|"
   expect shown("1.11 2.22 3.335 0.04 5000", 4, [:plain], min_decimals: 2)
