@@ -96,6 +96,22 @@ pub proof fn a_count_only_adds_decimals(
   }
 }
 
+// A count of decimals never sets apart a value that shows without it.
+pub proof fn a_count_hides_no_value(
+  values: [Unbounded],
+  width: Int,
+  notations: [Notation],
+  min_decimals: Decimals,
+  row: Size,
+) {
+  require row < values.size, Number.of(values[row]) returns _
+
+  claim if narrow.fit(values, width, notations) returns before
+      and narrow.fit(values, width, notations, min_decimals) returns after {
+    after.cells[row].kind is not :outlier or before.cells[row].kind is :outlier
+  }
+}
+
 // A column in a notation with a ladder has no note, and every cell keeps to that ladder.
 pub proof fn cells_keep_to_the_ladder(
   values: [Unbounded],

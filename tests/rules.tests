@@ -178,12 +178,14 @@ test "no column with a count of decimals misleads" (seed: u64) {
   check_rules(each_with_min_decimals(seed))
 }
 
-// A count only adds decimals. A column that it's meant for only falls short of it if some number or
-// bound has no room for one more.
+// A count only adds decimals, and hides no value. A column that it's meant for only falls short of
+// it if some number or bound has no room for one more.
 fn check_count(sample: Sample) {
   (with_count, without) = (sample.fit(), Sample { ..sample, min_decimals: 0 }.fit())
   expect (with_count is none) == (without is none)
   (some(after), some(before)) = (with_count, without) else return
+  expect after.outliers.all(outlier => before.outliers.has(outlier))
+
   (format, usual) = (after.format, before.format)
   if usual.scale != 0
       or usual.notation is :exponent | :scientific
