@@ -2,7 +2,6 @@
 
 ## Open questions about the spec
 - What should happen when a column has no room for `min_decimals`? The ticket says that it gets my count, but rules 1 and 6 to 10 outrank that. So it gets the most decimals, up to my count, that keep those rules. In a width of 7 with `:plain` and a count of 2, the values 20 and 12000 show as `20.0` and `12000.0`. They could instead stay `20` and `12000`.
-- Are the cents worth setting a far value apart? That's done wherever it breaks no rule, since the ticket says that the column gets my count. In a width of 7 with a count of 2, the values 1, 2, 3 and 50000 show as `1.00`, `2.00`, `3.00` and `>>>`, though 50000 shows with no count.
 
 ## Rules that must always hold
 1. No cell is wider than the width that I asked for, and the decimal points line up.
@@ -18,6 +17,7 @@
 11. In those two, I only see 1000 or more on the top step, and a nonzero size under 1 on the lowest.
 12. If I give no `min_decimals`, or 0, I get exactly the format that README.md's comparison chooses, and the option costs me no time.
 13. Giving `min_decimals` never takes a decimal away, and never changes the notation, the scale or the note.
+14. Giving `min_decimals` never sets apart a value that shows without it, whether as a number or as too small.
 
 ## Other rules
 - A shared scale is a power of 1,000.

@@ -90,6 +90,7 @@ fn Winner.with_min_decimals(self, min_decimals: Decimals, column: Survey) -> For
   proved require @suits(column.ascending)
   claim is_fair_to(result, column.ascending)
   claim only_adds_decimals(result, @format, min_decimals)
+  claim hides_no_more(result, @format, column.ascending)
 
   if @format.scale != 0 or @format.notation is :exponent | :scientific { return @format }
 
@@ -97,19 +98,28 @@ fn Winner.with_min_decimals(self, min_decimals: Decimals, column: Survey) -> For
   room = if column.ascending.is_empty() { Size.largest() } else { @format.width }
   for decimals in reverse @format.decimals + 1..=min(min_decimals, room) {
     finer = @format.with_decimals(decimals).with_room_for(column.ascending)
+    if sets_more_apart(finer, @format, column.ascending) { continue }
     if bands_if_fair(finer, column) is not none and @is_matched_by(finer, column) { return finer }
   }
 
   @format
 }
 
-// Whether a finer format shows the values well enough to take the winner's place. Its decimals may
-// crowd out far values, or the bounds that tell tiny values apart.
+// Counting the outliers wouldn't do. With another decimal, 1,000.0 may shrink to 999.96 and come
+// back, while -100.5 grows and goes.
+fn sets_more_apart(finer: Format, usual: Format, values: [Number]) -> Bool {
+  proved require finer.notation is not :scientific, usual.notation is not :scientific
+  claim result or hides_no_more(finer, usual, values)
+
+  values.any(value => finer.reading(value) is :outlier and usual.reading(value) is not :outlier)
+}
+
+// Whether a finer format tells the values apart well enough to take the winner's place. Its
+// decimals may crowd out the bounds that tell tiny values apart.
 fn Winner.is_matched_by(self, finer: Format, column: Survey) -> Bool {
   proved require @suits(column.ascending), is_fair_to(finer, column.ascending)
 
   cost = Cost.of(finer, column, @cost.preference)
-  if cost.is_sparse and not @cost.is_sparse { return false }
   if cost.not_told_apart > @cost.not_told_apart { return false }
 
   (least, cheapest) = @passed_over else return true
@@ -330,10 +340,12 @@ pub spec fn follows_the_winner(
   min_decimals: Int,
 ) -> Bool {
   opaque
-  Winner.of(Survey.of(values), width, notations) returns _
+  Survey.of(values) returns _
+    and Winner.of(Survey.of(values), width, notations) returns _
     and match Winner.of(Survey.of(values), width, notations) {
-      some(winner) =>
-        found is some(format) and only_adds_decimals(format, winner.format, min_decimals)
+      some(winner) => found is some(format)
+        and only_adds_decimals(format, winner.format, min_decimals)
+        and hides_no_more(format, winner.format, values)
       none => found is none
     }
 }
@@ -345,6 +357,10 @@ spec fn only_adds_decimals(format: Format, usual: Format, min_decimals: Int) -> 
       and format.notation == usual.notation
       and format.scale == 0
       and usual.decimals < format.decimals <= min_decimals
+}
+
+spec fn hides_no_more(format: Format, usual: Format, values: [Number]) -> Bool {
+  every value in values { not format.overflows(value) or usual.overflows(value) }
 }
 
 spec fn Winner.suits(self, values: [Number]) -> Bool {

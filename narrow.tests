@@ -330,21 +330,26 @@ test "decimals never crowd out a value that's on the ladder, or the only number"
 
 test "a value has to fit on the step that the added decimals put it on" {
   expect shown("995 600 409 -999990 -999.997e12", 7, [:compact], min_decimals: 2)
-    == "| 995.0 | 600.0 | 409.0 |  -1.0M|    <<<|"
+    == "|   995 |   600 |   409 |    -1M| -1000T|"
+  expect shown("995 600 409 -999990", 7, [:compact], min_decimals: 2)
+    == "| 995.0 | 600.0 | 409.0 |  -1.0M|"
   expect shown("1 2 3 -999.999e12", 8, [:compact], min_decimals: 3)
-    == "|   1.00 |   2.00 |   3.00 |     <<<|"
+    == "|    1.0 |    2.0 |    3.0 |-1000.0T|"
+  expect shown("1.1 1.2 1.3 -999.96e12", 7, [:compact], min_decimals: 2)
+    == "|   1.1 |   1.2 |   1.3 |    <<<|"
 }
 
 test "a tiny value has to fit, if the added decimals make it a number" {
   expect shown("2 -0.01", 4, [:compact], min_decimals: 2) == "| 2.0|  ~0|"
 }
 
-test "decimals may set a far value apart, if as many values are still told apart" {
-  expect shown("1 2 3 50000", 7, [:plain], min_decimals: 2) == "|   1.00|   2.00|   3.00|    >>>|"
-  expect column("1 2 3 50000", 7, [:plain], min_decimals: 2).outliers
-    == [Outlier { index: 3, value: exact("50000") }]
+test "decimals never crowd out a far value" {
+  expect shown("1 2 3 50000", 7, [:plain], min_decimals: 2) == "|    1.0|    2.0|    3.0|50000.0|"
+  expect column("1 2 3 50000", 7, [:plain], min_decimals: 2).outliers.is_empty()
   expect shown("1 2 3 50000 60000", 7, [:plain], min_decimals: 2)
     == "|    1.0|    2.0|    3.0|50000.0|60000.0|"
+  expect shown("1.11 2.22 3.335 0.04 5000", 4, [:plain], min_decimals: each(0, 2))
+    == "|   1|   2|   3|  <1|5000|"
 }
 
 test "a count never sets apart a value that shows without it" {
@@ -359,12 +364,6 @@ test "a count never sets apart a value that shows without it" {
 test "a value that's set apart anyway doesn't stand in the way of a count" {
   expect shown("19.9 5.5 120 4294967295", 7, [:grouped], min_decimals: 2)
     == "|  19.90|   5.50| 120.00|    >>>|"
-}
-
-test "the added decimals are the value's own digits" {
-  expect shown("1.11 2.22 3.335 0.04 5000", 4, [:plain]) == "|   1|   2|   3|  <1|5000|"
-  expect shown("1.11 2.22 3.335 0.04 5000", 4, [:plain], min_decimals: 2)
-    == "|1.11|2.22|3.34|0.04| >>>|"
 }
 
 test "decimals don't make tiny values of both signs alike" {

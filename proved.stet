@@ -110,6 +110,9 @@ pub proof fn a_count_hides_no_value(
       and narrow.fit(values, width, notations, min_decimals) returns after {
     after.cells[row].kind is not :outlier or before.cells[row].kind is :outlier
   }
+
+  chosen_format_may_show(values, width, notations, 0, row)
+  chosen_format_may_show(values, width, notations, min_decimals, row)
 }
 
 // A column in a notation with a ladder has no note, and every cell keeps to that ladder.

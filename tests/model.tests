@@ -267,12 +267,13 @@ fn best_choice(sample: Sample) -> Choice? {
   winner = pick_winner(sample, ordinary, best, ranked)
   if winner.scale != 0 or winner.notation is :exponent | :scientific { return winner }
 
-  // It gets the most decimals, up to the count, with which it's still among the remaining formats
-  // and keeps rule 6 of NOTES.md.
+  // It gets the most decimals, up to the count, with which it's still among the remaining formats,
+  // sets no other value apart and keeps rule 6 of NOTES.md.
   for decimals in reverse winner.decimals + 1..=sample.min_decimals {
     finer = Choice { ..winner, decimals }
     if sample.values.is_empty() { return finer }
     if not ranked.has(finer) or tells_more_apart(winner, finer, sample) { continue }
+    if not outlier_rows(winner, sample).has_all(outlier_rows(finer, sample)) { continue }
     if tells_more_apart(best, finer, sample) and has_more_differing_pairs(best, finer, sample) {
       continue
     }
@@ -288,6 +289,15 @@ fn pick_winner(sample: Sample, ordinary: [i128], best: Choice, ranked: [Choice])
     choice => not hides_ordinary(sample.values, ordinary, choice.cells(sample))
   ) else return best
   if has_more_differing_pairs(best, usual, sample) { best } else { usual }
+}
+
+fn outlier_rows(choice: Choice, sample: Sample) -> Set<Int> {
+  var rows = Set<Int>()
+  for row, cell in choice.cells(sample) {
+    if cell.kind is :outlier { rows.add(row) }
+  }
+
+  rows
 }
 
 fn has_more_differing_pairs(a: Choice, b: Choice, sample: Sample) -> Bool {
