@@ -310,6 +310,13 @@ test "a column with exponents gets no more decimals" {
   expect shown("1.5 20", 9, [:exponent], min_decimals: 2) == "|    1.5e0|   20.0e0|"
 }
 
+test "a column gets the whole count, or stays as it is" {
+  prices = "1000 2000 3500"
+  expect shown(prices, 7, [:grouped], min_decimals: 2) == "|  1,000|  2,000|  3,500|"
+  expect column(prices, 7, [:grouped], min_decimals: 2).format.decimals == 0
+  expect shown(prices, 7, [:grouped], min_decimals: 1) == "|1,000.0|2,000.0|3,500.0|"
+}
+
 test "a column gets only as many decimals as its ordinary values have room for" {
   expect shown("20 12000", 8, [:plain], min_decimals: 2) == "|   20.00|12000.00|"
   expect shown("20 12000", 7, [:plain], min_decimals: 2) == "|   20.0|12000.0|"
