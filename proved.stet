@@ -71,7 +71,8 @@ pub proof fn marks_keep_order(format: Format, lesser: Number, larger: Number) {
   if larger.sign() < 0 { distances_keep_order(format, larger, lesser, unit) }
 }
 
-// A count of decimals never gets a column refused, and only adds decimals to its format.
+// A count of decimals never gets a column refused, and only adds decimals to its format. The column
+// gets the whole count, or else is as it would be with none.
 pub proof fn a_count_only_adds_decimals(
   values: [Unbounded],
   width: Int,
@@ -92,7 +93,9 @@ pub proof fn a_count_only_adds_decimals(
       and format.scale == usual.scale
       and after.note == before.note
       and usual.decimals <= format.decimals <= max(usual.decimals, min_decimals)
-      and if is_left_alone { format == usual and after.cells == before.cells }
+      and if is_left_alone or format.decimals != min_decimals {
+        format == usual and after.cells == before.cells
+      }
   }
 }
 

@@ -197,6 +197,7 @@ fn check_count(sample: Sample) {
   expect format.notation == usual.notation and format.scale == 0 and after.note == before.note
   expect usual.decimals <= format.decimals <= sample.min_decimals
   if format.decimals < sample.min_decimals {
+    expect after == before
     expect List.filled_by(after.cells.size, row => is_full(after, row, sample)).has(true)
   }
 }
