@@ -1,7 +1,7 @@
 # Notes
 
 ## Open questions about the spec
-- What should happen when a column has no room for `min_decimals`? The ticket says that it gets my count, but rules 1 and 6 to 10 outrank that. So it gets the most decimals, up to my count, that keep those rules. In a width of 7 with `:plain` and a count of 2, the values 20 and 12000 show as `20.0` and `12000.0`. They could instead stay `20` and `12000`.
+None.
 
 ## Rules that must always hold
 1. No cell is wider than the width that I asked for, and the decimal points line up.
@@ -18,6 +18,7 @@
 12. If I give no `min_decimals`, or 0, I get exactly the format that README.md's comparison chooses, and the option costs me no time.
 13. Giving `min_decimals` never takes a decimal away, and never changes the notation, the scale or the note.
 14. Giving `min_decimals` never sets apart a value that shows without it, whether as a number or as too small.
+15. With `min_decimals`, I get either at least that many decimals, or exactly the column that I get with none.
 
 ## Other rules
 - A shared scale is a power of 1,000.
@@ -35,4 +36,4 @@
 - With an even number of nonzero values, the median is the larger of the middle two.
 - In scientific notation, shorter exponents are padded on the right.
 - No decimal is added just to tighten a bound, so 1e-8 beside 1, 2 and 3 shows as `<1` in a width of 7, unless `min_decimals` asks for more.
-- An empty column has no cells and no note. It has room for any `min_decimals`, up to the 2^56 that a format can hold.
+- An empty column has no cells and no note. It has room for any `min_decimals`, up to the 2^56 that a format can hold. A greater count leaves it as it is.

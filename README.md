@@ -78,7 +78,7 @@ for cell in column.cells { Console.print(cell.text) }
 The format is chosen as usual, and then gets your count if it has fewer decimals. Its notation, scale and note never change, and `column.format.decimals` is the count that's shown.
 - Only a column with a scale of 0 gets more, since the decimals of one "in millions" aren't cents. `:compact` and `:metric` get them on every step, as in `19.90` and `4.50K`. `:exponent` and `:scientific` never do.
 - A bound goes by the decimals that are shown, so `<1` becomes `<0.01`, or `~0` if that doesn't fit.
-- **Leave room for them.** If your count doesn't fit, the column gets as many as do. So in a width of 7 under `:plain`, 20 and 12000 show as `20.0` and `12000.0`.
+- **Leave room for them.** A column gets your whole count, or else is exactly as it is with none. So in a width of 7 under `:grouped`, 1000, 2000 and 3500 show as `1,000`, `2,000` and `3,500`.
 - A count never sets apart a value that shows without it, and one that's set apart anyway doesn't stand in its way. Nor are decimals added that would tell fewer values apart.
 
 ## Cells
@@ -107,7 +107,7 @@ The formats that remain are compared as follows. Each line only breaks a tie in 
 
 There's one exception. If the winner marks every nonzero ordinary value as too small, it also has to have more pairs of rows whose cells differ than the best remaining format that doesn't, or that one is used. So in a width of 7, the values 5, 5 and 1e9 show as `5`, `5` and `>>>` under `:grouped`.
 
-`min_decimals` plays no part in that. Where it applies, the chosen format then gets the most decimals, up to the count, with which it still will do, tells as many values apart, and sets no other value apart. If it was chosen by the exception, it also mustn't now lose to the format that it replaced, by telling fewer values apart and having fewer pairs that differ.
+`min_decimals` plays no part in that. Where it applies, the chosen format then gets the count if with that it still will do, tells as many values apart, and sets no other value apart. If it was chosen by the exception, it also mustn't now lose to the format that it replaced, by telling fewer values apart and having fewer pairs that differ.
 
 With a width of 7 and every notation, 100 rows take about 0.2 ms, and a million about 3 s. Tiny values of both signs can add half as much again, since more formats have to be compared. Where the values could fill a much greater width, the time grows with about its square or cube. A thousand floats spread from 1e-300 to 1e300 take about 5 ms in a width of 7, 0.3 s in 80, and 5 s in 320. With `:metric` or `:compact` alone, a million rows take just over 1 s in a width of 7, and a million such floats take 5 s in 80.
 
@@ -120,7 +120,7 @@ These are proved for every column that `fit` returns. They're about what a perso
 - A value is only set apart if it doesn't fit in the chosen format, and is more than ten times the size of over half of the nonzero values. Its mark points the way of its sign, and its exact value is handed back once, in the order of the rows.
 - Unless the values are all zero, at least one that isn't shows as a number. Scientific notation never has marks.
 - `:metric` and `:compact` have no note, and only set a value apart if it's off the ladder. Only the top step shows 1000 or more, only the lowest shows a nonzero size under 1, and zero is on the bare step (proved.stet).
-- Giving `min_decimals` can only add decimals to the format, and never beyond your count. It never gets a column refused, or changes the notation, the scale or the note. A column doesn't change at all if it has enough decimals, a scale other than 0, or exponents (proved.stet).
+- Giving `min_decimals` either raises the format's decimals to exactly your count, or leaves the format and the cells as they are with none. It never gets a column refused, or changes the notation, the scale or the note. A column doesn't change at all if it has enough decimals, a scale other than 0, or exponents (proved.stet).
 - Giving `min_decimals` never sets apart a value that shows without it (proved.stet). It may turn a bound into `~0`.
 
 Where the proofs stop:
@@ -130,7 +130,7 @@ Where the proofs stop:
 These are only tested:
 - Which format is chosen, and so which values are set apart or marked as too small.
 - That a quarter of the nonzero rows show as numbers if they can, and that no two values look alike if a format in the comparison tells them all apart.
-- That a column gets `min_decimals` where it has room, and how many it gets where it doesn't. Also that the added decimals never tell fewer values apart, or make the column sparse.
+- That a column gets `min_decimals` where it has room. Also that the added decimals never tell fewer values apart, or make the column sparse.
 - Where the commas go, that a bound lines up with the numbers, that other marks are at the right edge, that a ladder keeps no room when no value has a suffix, and that `~0` is only used when the bound doesn't fit.
 - That `fit` fails only when no format will do, and doesn't panic. A width too great for the cells to fit in memory will panic.
 

@@ -85,7 +85,7 @@ fn Winner.of(column: Survey, width: Width, notations: [Notation]) -> Winner? {
   Winner { format: rival, cost: rival_cost, passed_over: (least, best) }
 }
 
-// Adds decimals up to the caller's count, or as near to it as the column has room for.
+// Gives the format the caller's whole count of decimals, or else leaves it as it is.
 fn Winner.with_min_decimals(self, min_decimals: Decimals, column: Survey) -> Format {
   proved require @suits(column.ascending)
   claim is_fair_to(result, column.ascending)
@@ -96,13 +96,13 @@ fn Winner.with_min_decimals(self, min_decimals: Decimals, column: Survey) -> For
 
   // An empty column has room for as many as a format can hold.
   room = if column.ascending.is_empty() { Size.largest() } else { @format.width }
-  for decimals in reverse @format.decimals + 1..=min(min_decimals, room) {
-    finer = @format.with_decimals(decimals).with_room_for(column.ascending)
-    if sets_more_apart(finer, @format, column.ascending) { continue }
-    if bands_if_fair(finer, column) is not none and @is_matched_by(finer, column) { return finer }
-  }
+  if min_decimals <= @format.decimals or min_decimals > room { return @format }
 
-  @format
+  finer = @format.with_decimals(min_decimals).with_room_for(column.ascending)
+  is_as_good = not sets_more_apart(finer, @format, column.ascending)
+    and bands_if_fair(finer, column) is not none
+    and @is_matched_by(finer, column)
+  if is_as_good { finer } else { @format }
 }
 
 // Counting the outliers wouldn't do. With another decimal, 1,000.0 may shrink to 999.96 and come
@@ -356,7 +356,8 @@ spec fn only_adds_decimals(format: Format, usual: Format, min_decimals: Int) -> 
     or format.width == usual.width
       and format.notation == usual.notation
       and format.scale == 0
-      and usual.decimals < format.decimals <= min_decimals
+      and usual.decimals < min_decimals
+      and format.decimals == min_decimals
 }
 
 spec fn hides_no_more(format: Format, usual: Format, values: [Number]) -> Bool {

@@ -41,8 +41,8 @@ pub Problem is Shown {
 // Formats the values as cells of exactly `width` characters. List the notations that you like best
 // first, since that decides between formats that show the values equally well.
 //
-// For prices, give a `min_decimals` of 2, so that 19.9 shows as 19.90. A column gets as many of
-// those as it has room for, unless its scale isn't 0 or it's written with exponents.
+// For prices, give a `min_decimals` of 2, so that 19.9 shows as 19.90. A column gets them all or
+// stays as it is. It stays if it has no room for them, a scale other than 0, or exponents.
 pub fn fit(
   values: [Unbounded],
   width: Int,

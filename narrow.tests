@@ -317,44 +317,52 @@ test "a column gets the whole count, or stays as it is" {
   expect shown(prices, 7, [:grouped], min_decimals: 1) == "|1,000.0|2,000.0|3,500.0|"
 }
 
-test "a column gets only as many decimals as its ordinary values have room for" {
+test "a column only gets the count if its ordinary values have room for it" {
   expect shown("20 12000", 8, [:plain], min_decimals: 2) == "|   20.00|12000.00|"
-  expect shown("20 12000", 7, [:plain], min_decimals: 2) == "|   20.0|12000.0|"
+  expect shown("20 12000", 7, [:plain], min_decimals: 2) == "|     20|  12000|"
   expect shown("20 12000", 7, [:grouped], min_decimals: 2) == "|     20| 12,000|"
-  expect shown("0 0", 3, [:plain], min_decimals: 2) == "|0.0|0.0|"
-  expect shown("1 -2", 7, [:plain], min_decimals: Int.max_value()) == "| 1.0000|-2.0000|"
+  expect shown("0 0", 3, [:plain], min_decimals: 2) == "|  0|  0|"
+  expect shown("0 0", 3, [:plain], min_decimals: 1) == "|0.0|0.0|"
+  expect shown("1 -2", 7, [:plain], min_decimals: 4) == "| 1.0000|-2.0000|"
+  expect shown("1 -2", 7, [:plain], min_decimals: each(5, Int.max_value())) == "|      1|     -2|"
 }
 
-test "an empty column has room for any count" {
+test "an empty column has room for any count that a format can hold" {
   expect column("", 3, [:plain], min_decimals: 8).format.decimals == 8
-  expect column("", 3, [each(Notation.all)], min_decimals: Int.max_value()).cells.is_empty()
+
+  notation = each(Notation.all)
+  expect column("", 3, [notation], min_decimals: Int.max_value()).cells.is_empty()
+  expect column("", 3, [notation], min_decimals: Int.max_value()) == column("", 3, [notation])
 }
 
 test "decimals never crowd out a value that's on the ladder, or the only number" {
-  expect shown("1 2 3 120e9", 6, [:compact], min_decimals: 2) == "|  1.0 |  2.0 |  3.0 |120.0B|"
-  expect shown("1e-40 1e-40 50", 4, [:prefix], min_decimals: 2) == "|<0.1|<0.1|50.0|"
+  expect shown("1 2 3 120e9", 6, [:compact], min_decimals: 1) == "|  1.0 |  2.0 |  3.0 |120.0B|"
+  expect shown("1 2 3 120e9", 6, [:compact], min_decimals: 2) == "|    1 |    2 |    3 |  120B|"
+  expect shown("1e-40 1e-40 50", 4, [:prefix], min_decimals: 1) == "|<0.1|<0.1|50.0|"
+  expect shown("1e-40 1e-40 50", 4, [:prefix], min_decimals: 2) == "|  <1|  <1|  50|"
 }
 
 test "a value has to fit on the step that the added decimals put it on" {
   expect shown("995 600 409 -999990 -999.997e12", 7, [:compact], min_decimals: 2)
     == "|   995 |   600 |   409 |    -1M| -1000T|"
-  expect shown("995 600 409 -999990", 7, [:compact], min_decimals: 2)
+  expect shown("995 600 409 -999990", 7, [:compact], min_decimals: each(0, 2))
     == "| 995.0 | 600.0 | 409.0 |  -1.0M|"
-  expect shown("1 2 3 -999.999e12", 8, [:compact], min_decimals: 3)
+  expect shown("1 2 3 -999.999e12", 8, [:compact], min_decimals: each(0, 3))
     == "|    1.0 |    2.0 |    3.0 |-1000.0T|"
   expect shown("1.1 1.2 1.3 -999.96e12", 7, [:compact], min_decimals: 2)
     == "|   1.1 |   1.2 |   1.3 |    <<<|"
 }
 
 test "a tiny value has to fit, if the added decimals make it a number" {
-  expect shown("2 -0.01", 4, [:compact], min_decimals: 2) == "| 2.0|  ~0|"
+  expect shown("2 -0.01", 4, [:compact], min_decimals: 1) == "| 2.0|  ~0|"
+  expect shown("2 -0.01", 4, [:compact], min_decimals: 2) == "|   2| >-1|"
 }
 
 test "decimals never crowd out a far value" {
-  expect shown("1 2 3 50000", 7, [:plain], min_decimals: 2) == "|    1.0|    2.0|    3.0|50000.0|"
+  expect shown("1 2 3 50000", 7, [:plain], min_decimals: 2) == "|      1|      2|      3|  50000|"
   expect column("1 2 3 50000", 7, [:plain], min_decimals: 2).outliers.is_empty()
   expect shown("1 2 3 50000 60000", 7, [:plain], min_decimals: 2)
-    == "|    1.0|    2.0|    3.0|50000.0|60000.0|"
+    == "|      1|      2|      3|  50000|  60000|"
   expect shown("1.11 2.22 3.335 0.04 5000", 4, [:plain], min_decimals: each(0, 2))
     == "|   1|   2|   3|  <1|5000|"
 }
@@ -374,12 +382,13 @@ test "a value that's set apart anyway doesn't stand in the way of a count" {
 }
 
 test "decimals don't make tiny values of both signs alike" {
-  expect shown("1 2 3 1e-9 -1e-9", 4, [:plain], min_decimals: 2) == "| 1.0| 2.0| 3.0|<0.1|  ~0|"
+  expect shown("1 2 3 1e-9 -1e-9", 4, [:plain], min_decimals: 1) == "| 1.0| 2.0| 3.0|<0.1|  ~0|"
+  expect shown("1 2 3 1e-9 -1e-9", 4, [:plain], min_decimals: 2) == "|   1|   2|   3|  <1| >-1|"
 }
 
 test "decimals don't make a column sparse" {
   expect shown("1e-40 ".repeat(5) + "5 500 500", 5, [:prefix], min_decimals: 2)
-    == "| <0.1".repeat(5) + "|  5.0|500.0|500.0|"
+    == "|   <1".repeat(5) + "|    5|  500|  500|"
 }
 
 test "decimals don't make two values alike, if a format that was passed over tells them all apart" {

@@ -266,22 +266,19 @@ fn best_choice(sample: Sample) -> Choice? {
   best = try ranked.first()
   winner = pick_winner(sample, ordinary, best, ranked)
   if winner.scale != 0 or winner.notation is :exponent | :scientific { return winner }
+  if winner.decimals >= sample.min_decimals { return winner }
 
-  // It gets the most decimals, up to the count, with which it's still among the remaining formats,
-  // sets no other value apart and keeps rule 6 of NOTES.md.
-  for decimals in reverse winner.decimals + 1..=sample.min_decimals {
-    finer = Choice { ..winner, decimals }
-    if sample.values.is_empty() { return finer }
-    if not ranked.has(finer) or tells_more_apart(winner, finer, sample) { continue }
-    if not outlier_rows(winner, sample).has_all(outlier_rows(finer, sample)) { continue }
-    if tells_more_apart(best, finer, sample) and has_more_differing_pairs(best, finer, sample) {
-      continue
-    }
-
-    return finer
+  // It gets the count if it's then still among the remaining formats, sets no other value apart and
+  // keeps rule 6 of NOTES.md.
+  finer = Choice { ..winner, decimals: sample.min_decimals }
+  if sample.values.is_empty() { return finer }
+  if not ranked.has(finer) or tells_more_apart(winner, finer, sample) { return winner }
+  if not outlier_rows(winner, sample).has_all(outlier_rows(finer, sample)) { return winner }
+  if tells_more_apart(best, finer, sample) and has_more_differing_pairs(best, finer, sample) {
+    return winner
   }
 
-  winner
+  finer
 }
 
 fn pick_winner(sample: Sample, ordinary: [i128], best: Choice, ranked: [Choice]) -> Choice {

@@ -178,8 +178,8 @@ test "no column with a count of decimals misleads" (seed: u64) {
   check_rules(each_with_min_decimals(seed))
 }
 
-// A count only adds decimals, and hides no value. A column that it's meant for only falls short of
-// it if some number or bound has no room for one more.
+// A count only adds decimals, and hides no value. A column that it's meant for gets all of it,
+// unless some number or bound has no room for that, and then it doesn't change.
 fn check_count(sample: Sample) {
   (with_count, without) = (sample.fit(), Sample { ..sample, min_decimals: 0 }.fit())
   expect (with_count is none) == (without is none)
@@ -202,15 +202,15 @@ fn check_count(sample: Sample) {
   }
 }
 
-// Whether a cell may have no room for another decimal. On a ladder, a value that was rounded up to
-// a step or off the top may drop back, as 1.0 does to 999.99m.
+// Whether a cell may have no room for the count. On a ladder, a value that was rounded up to a
+// step or off the top may drop back, as 1.0 does to 999.99m.
 fn is_full(column: Column, row: Int, sample: Sample) -> Bool {
   (cell, size, decimals) = (column.cells[row], sample.values[row].abs(), column.format.decimals)
   if cell.kind is :outlier {
     return ladder_of(column) is some(ladder) and "{size}".size + sample.unit <= ladder.top + 3
   }
 
-  var needed = if decimals == 0 { ".0".size } else { 1 }
+  var needed = sample.min_decimals - decimals + if decimals == 0 { ".".size } else { 0 }
   if cell.kind is :number and ladder_of(column) is not none {
     shown = figure(column, row)
     is_rounded_up = shown.amount(sample.unit).abs() > size
