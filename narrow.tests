@@ -160,6 +160,12 @@ test "a column isn't refused because most of its values are too small to show" {
   expect shown("0.2 0.2 50", 2, [:plain]) == "|<1|<1|50|"
 }
 
+test "a ladder marks a column of tiny values, if it would otherwise be refused" {
+  expect shown("0.000004 0.000002", 7, [:compact]) == "|     <1|     <1|"
+  expect shown("0.000004 -0.000002 0", 7, [:compact]) == "|     <1|    >-1|      0|"
+  expect shown("1e-40 0", 7, [:metric, :compact]) == "|    <1q|     0 |"
+}
+
 test "zeros don't make the other values outliers" {
   expect shown("0 0 0 0 2e9", 3, [:plain]) == "|  0|  0|  0|  0|  2|in billions"
 }
