@@ -350,6 +350,22 @@ pub spec fn follows_the_winner(
     }
 }
 
+// The first notation with a ladder in which, with no decimals, every nonzero value is too small and
+// every zero fits.
+pub spec fn ladder_for_tiny(values: [Number], width: Width, notations: [Notation]) -> Notation? {
+  opaque
+  notations.first_where(notation => suits_tiny(notation, values, width))
+}
+
+// In :metric, a zero has to keep room for the q of a tiny value.
+spec fn suits_tiny(notation: Notation, values: [Number], width: Width) -> Bool {
+  ladder = notation.ladder() else return false
+  has_zero = any value in values { value.digits.size == 0 }
+  has_suffix = notation is :metric and any value in values { value.digits.size > 0 }
+  (not has_zero or 1 + Int(has_suffix) <= width)
+    and every value in values { value.rounded_length(ladder.lowest) == 0 }
+}
+
 spec fn only_adds_decimals(format: Format, usual: Format, min_decimals: Int) -> Bool {
   if usual.scale != 0 or usual.notation is :exponent | :scientific { return format == usual }
   format == usual

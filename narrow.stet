@@ -59,6 +59,11 @@ pub fn fit(
     fails
   }
 
+  // With a ladder, values are never refused for being too small.
+  claim if width >= 1 and fails {
+    choose.ladder_for_tiny(exact_numbers(values), width, notations) is none
+  }
+
   claim if succeeds { result.cells.size == values.size }
   claim if succeeds {
     every cell in result.cells { cell.text.char_count() == width }

@@ -263,7 +263,7 @@ fn best_choice(sample: Sample) -> Choice? {
     .sorted_by(entry => entry.0)
     .map(entry => entry.1)
 
-  best = try ranked.first()
+  best = ranked.first() else return choice_for_tiny(sample)
   winner = pick_winner(sample, ordinary, best, ranked)
   if winner.scale != 0 or winner.notation is :exponent | :scientific { return winner }
   if winner.decimals >= sample.min_decimals { return winner }
@@ -279,6 +279,25 @@ fn best_choice(sample: Sample) -> Choice? {
   }
 
   finer
+}
+
+// What a column gets if no format will do.
+fn choice_for_tiny(sample: Sample) -> Choice? {
+  usual = try sample.notations
+    .filter(notation => notation is :compact | :metric)
+    .map(notation => Choice { notation, scale: 0, decimals: 0, unit: sample.unit })
+    .first_where(choice => choice.has_only_marks_and_zeros(sample))
+
+  finer = Choice { ..usual, decimals: sample.min_decimals }
+  gets_count = sample.min_decimals <= sample.width - 2
+    and finer.has_only_marks_and_zeros(sample)
+    and not tells_more_apart(usual, finer, sample)
+  if gets_count { finer } else { usual }
+}
+
+fn Choice.has_only_marks_and_zeros(self, sample: Sample) -> Bool {
+  @cells(sample).map(cell => cell.kind)
+    == sample.values.map(value => if value == 0 { Kind.number } else { Kind.too_small })
 }
 
 fn pick_winner(sample: Sample, ordinary: [i128], best: Choice, ranked: [Choice]) -> Choice {
@@ -350,6 +369,12 @@ test "3,000 fixed columns of prices get the best format" {
   check_choice(Sample.priced(u64(each(0..3000))))
 }
 
+test "3,000 fixed tiny columns get the best format" {
+  check_choice(Sample.tiny(u64(each(0..3000))))
+}
+
+test "every tiny column gets the best format" (seed: u64) { check_choice(Sample.tiny(seed)) }
+
 test "every column with a count of decimals gets the best format" (seed: u64) {
   check_choice(each_with_min_decimals(seed))
 }
@@ -389,8 +414,9 @@ test "no column loses a difference where a format keeps them all" (seed: u64) {
   )
 }
 
-// A column is accepted if any format will do. If one of those shows a quarter of the nonzero rows
-// as numbers, so does the column. This doesn't go by the model's rules for choosing either.
+// A column is accepted if any format will do, or it's all too small for a ladder. If a format that
+// will do shows a quarter of the nonzero rows as numbers, so does the column. This doesn't go by
+// the model's comparison either.
 fn check_not_blanked_out(sample: Sample) {
   ordinary = ordinary_values(sample.values)
   possible = all_choices(sample).filter_map(choice => {
@@ -399,7 +425,7 @@ fn check_not_blanked_out(sample: Sample) {
   })
 
   fitted = sample.fit()
-  expect (fitted is none) == possible.is_empty()
+  expect (fitted is none) == (possible.is_empty() and choice_for_tiny(sample) is none)
 
   most_marks = 3 * sample.values.count(value => value != 0) / 4
   if fitted is some(column) and possible.any(marks => marks <= most_marks) {

@@ -174,6 +174,8 @@ test "3,000 fixed columns of prices never mislead" {
   check_rules(Sample.priced(u64(each(0..3000))))
 }
 
+test "3,000 fixed tiny columns never mislead" { check_rules(Sample.tiny(u64(each(0..3000)))) }
+
 test "no column with a count of decimals misleads" (seed: u64) {
   check_rules(each_with_min_decimals(seed))
 }

@@ -181,6 +181,29 @@ pub fn Sample.priced(seed: u64) -> Sample {
   Sample { values, unit: -9, width, notations, min_decimals: 1 + rng.below(4) }
 }
 
+// Up to 5 values that are zero or under the lowest step of a ladder, which is among the notations.
+// Some would show with a few decimals, or round to 1, and half of the columns have a count.
+pub fn Sample.tiny(seed: u64) -> Sample {
+  var rng = random.new(seed)
+  width = 1 + rng.below(8)
+  negatives_in_three = rng.below(4)
+  most_digits = 1 + rng.below(10)
+
+  var values = List<i128>()
+  for _ in 0..1 + rng.below(5) {
+    leads = [0, 0, 49, 50, 1 + rng.below(99)]
+    size = leads[rng.below(leads.size)] * ten_to(rng.below(most_digits))
+    values.push(if rng.below(3) < negatives_in_three { -size } else { size })
+  }
+
+  var notations = if rng.below(2) == 0 { some_notations(edit rng, at_most: 2) } else { List() }
+  notations.push_unique(if rng.below(2) == 0 { :metric } else { :compact })
+  rng.shuffle(edit notations)
+
+  unit = if rng.below(2) == 0 { -11 } else { -41 }
+  Sample { values, unit, width, notations, min_decimals: rng.below(2) * rng.below(width + 1) }
+}
+
 // Each kind of column, with a least count of decimals that may be more than its width.
 pub fn each_with_min_decimals(seed: u64) -> Sample {
   sample = each(
