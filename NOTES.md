@@ -12,13 +12,14 @@ None.
 6. Of the formats that rule 8 leaves, no other would have told more of my values apart, unless it marks all of my ordinary values as too small (README.md says when that wins). If any of those formats tells them all apart, no two of them look alike.
 7. Only a value far beyond most of the rest is set apart, and I get it back exactly.
 8. If any permitted format that will do shows at least a quarter of my nonzero rows as numbers, the one that I get does too.
-9. My column is accepted if any permitted format will do, even one that shows fewer rows than that.
+9. My column is accepted if any permitted format will do, even one that shows fewer rows than that. It's also accepted if, in a permitted `:compact` or `:metric` with no decimals, every nonzero value is too small and every zero fits.
 10. In `:compact` and `:metric`, a value is never set apart unless it's off the ladder, however much larger it is than the rest.
 11. In those two, I only see 1000 or more on the top step, and a nonzero size under 1 on the lowest.
-12. If I give no `min_decimals`, or 0, I get exactly the format that README.md's comparison chooses, and the option costs me no time.
+12. If I give no `min_decimals`, or 0, I get exactly the format that README.md's comparison chooses, if any will do, and the option costs me no time.
 13. Giving `min_decimals` never takes a decimal away, and never changes the notation, the scale or the note.
 14. Giving `min_decimals` never sets apart a value that shows without it, whether as a number or as too small.
 15. With `min_decimals`, I get either at least that many decimals, or exactly the column that I get with none.
+16. Unless my values are all zero, one that isn't shows as a number. The only exception is a column that's accepted by the second half of rule 9 alone.
 
 ## Other rules
 - A shared scale is a power of 1,000.

@@ -90,7 +90,11 @@ There's one cell for each value, in the same order, padded to exactly the width.
 | `:too_small` | `<0.01` or `>-0.01` | It isn't zero, but would round to it. If the bound doesn't fit, the mark is `~0`, or `~` in a width of 1. |
 | `:outlier` | `>>>`, or `<<<` if negative | It's set apart, and its exact value is in `column.outliers`. |
 
-A value can only be set apart if it's more than ten times the median size of the nonzero values. All the others are *ordinary*, and have to fit or be marked as too small. At least one nonzero value has to show as a number, if there are any. If no permitted format manages that, `fit` fails with `:too_narrow`. Four characters are always enough for `:plain` or `:grouped`. An empty list of notations fails with `:no_notations`.
+A value can only be set apart if it's more than ten times the median size of the nonzero values. All the others are *ordinary*, and have to fit or be marked as too small. At least one nonzero value has to show as a number, if there are any. A format that manages all that *will do*.
+
+If no permitted format will do, the column may still be *tiny*. It gets the first of `:compact` and `:metric` in your list in which, with no decimals, every nonzero value is too small and every zero fits. So in a width of 7 under `:compact`, 0.000004 and 0.000002 show as `<1`. It gets `min_decimals` like any other column, but never a count greater than the width less 2.
+
+Otherwise `fit` fails with `:too_narrow`. Four characters are always enough for `:plain` or `:grouped`. An empty list of notations fails with `:no_notations`.
 
 ## How the format is chosen
 A format is *sparse* if fewer than a quarter of the nonzero rows show as numbers in it. Every such row counts, repeated or not. Of the permitted formats that will do, the sparse ones are left out, unless they're all sparse. So two corrupt rows don't blank out 200 prices of 9.99.
@@ -107,7 +111,7 @@ The formats that remain are compared as follows. Each line only breaks a tie in 
 
 There's one exception. If the winner marks every nonzero ordinary value as too small, it also has to have more pairs of rows whose cells differ than the best remaining format that doesn't, or that one is used. So in a width of 7, the values 5, 5 and 1e9 show as `5`, `5` and `>>>` under `:grouped`.
 
-`min_decimals` plays no part in that. Where it applies, the chosen format then gets the count if with that it still will do, tells as many values apart, and sets no other value apart. If it was chosen by the exception, it also mustn't now lose to the format that it replaced, by telling fewer values apart and having fewer pairs that differ.
+`min_decimals` plays no part in that. Where it applies, the chosen format then gets the count if with that it sets no other value apart, has room for all that are on its ladder, and tells as many apart. If it was chosen by the exception, it also mustn't now lose to the format that it replaced, by telling fewer values apart and having fewer pairs that differ.
 
 With a width of 7 and every notation, 100 rows take about 0.2 ms, and a million about 3 s. Tiny values of both signs can add half as much again, since more formats have to be compared. Where the values could fill a much greater width, the time grows with about its square or cube. A thousand floats spread from 1e-300 to 1e300 take about 5 ms in a width of 7, 0.3 s in 80, and 5 s in 320. With `:metric` or `:compact` alone, a million rows take just over 1 s in a width of 7, and a million such floats take 5 s in 80.
 
@@ -118,20 +122,20 @@ These are proved for every column that `fit` returns. They're about what a perso
 - A value that isn't zero never shows as zero. It's marked as too small exactly when it would round to zero. A bound such as `<0.01` is true of it, at the column's scale or on the ladder's lowest step.
 - A larger value never reads as smaller than a lesser one, marks included (proved.stet). Here `~0` counts as level with zero.
 - A value is only set apart if it doesn't fit in the chosen format, and is more than ten times the size of over half of the nonzero values. Its mark points the way of its sign, and its exact value is handed back once, in the order of the rows.
-- Unless the values are all zero, at least one that isn't shows as a number. Scientific notation never has marks.
+- Unless the values are all zero, at least one that isn't shows as a number. The one exception is a tiny column for which the comparison found no format, and that gets the first ladder that it's tiny in. Scientific notation never has marks.
 - `:metric` and `:compact` have no note, and only set a value apart if it's off the ladder. Only the top step shows 1000 or more, only the lowest shows a nonzero size under 1, and zero is on the bare step (proved.stet).
 - Giving `min_decimals` either raises the format's decimals to exactly your count, or leaves the format and the cells as they are with none. It never gets a column refused, or changes the notation, the scale or the note. A column doesn't change at all if it has enough decimals, a scale other than 0, or exponents (proved.stet).
 - Giving `min_decimals` never sets apart a value that shows without it (proved.stet). It may turn a bound into `~0`.
 
 Where the proofs stop:
 - They start from what std says of an `Unbounded`: its sign, the digits that it prints, and its `size()`. That those agree with the number that you made is only tested.
-- They don't show that any column is accepted. It's proved that `fit` fails with `:no_notations` exactly when that list is empty, but not when it fails with `:too_narrow` or panics.
+- They don't show that any column is accepted. It's proved that `fit` fails with `:no_notations` exactly when that list is empty, and never refuses a tiny column in a width of 1 or more. It isn't proved which others it refuses, or that it doesn't panic.
 
 These are only tested:
 - Which format is chosen, and so which values are set apart or marked as too small.
 - That a quarter of the nonzero rows show as numbers if they can, and that no two values look alike if a format in the comparison tells them all apart.
-- That a column gets `min_decimals` where it has room. Also that the added decimals never tell fewer values apart, or make the column sparse.
+- That a column gets `min_decimals` where it has room, and a tiny one no more than the width less 2. Also that the added decimals never tell fewer values apart, or make the column sparse.
 - Where the commas go, that a bound lines up with the numbers, that other marks are at the right edge, that a ladder keeps no room when no value has a suffix, and that `~0` is only used when the bound doesn't fit.
-- That `fit` fails only when no format will do, and doesn't panic. A width too great for the cells to fit in memory will panic.
+- That the comparison finds a format whenever one will do, and that `fit` doesn't panic. A width too great for the cells to fit in memory will panic.
 
 The tests read random columns back from their text, and compare them with a model that writes the column out in every format. Those columns have up to 60 rows and a width of up to 24, reach every prefix and every step of both ladders, and go a little past 1e1000 and 1e-1000. Beyond that there are only examples, of which the longest has 50,001 rows.

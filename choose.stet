@@ -28,7 +28,7 @@ Cost is Ordered
 
 pub type Decimals = Int where it >= 0
 
-// The format that the comparison chooses.
+// The format that a column gets with no count of decimals.
 type Winner {
   format: Format,
   cost: Cost,
@@ -45,21 +45,32 @@ pub fn best_format(
 ) -> Format? {
   proved require every value in values { value.is_trimmed() }
   claim if result is some(format) { format.width == width and notations.has(format.notation) }
-  claim if result is some(format) { is_fair_to(format, values) }
+  claim match result {
+    some(format) => has_room_for(format, values)
+      and (is_fair_to(format, values) or is_last_resort(format.notation, values, width, notations))
+    none => ladder_for_tiny(values, width, notations) is none
+  }
 
   claim follows_the_winner(result, values, width, notations, min_decimals)
 
   column = Survey.of(values)
+  proof tiny_in_any_order(values, column.ascending, width, notations)
   winner = try Winner.of(column, width, notations)
   winner.with_min_decimals(min_decimals, column)
 }
 
 fn Winner.of(column: Survey, width: Width, notations: [Notation]) -> Winner? {
+  Winner.by_comparison(column, width, notations) else Winner.of_tiny(column, width, notations)
+}
+
+fn Winner.by_comparison(column: Survey, width: Width, notations: [Notation]) -> Winner? {
   claim if result?.format is some(format) {
     format.width == width and notations.has(format.notation)
   }
 
-  claim if result is some(winner) { winner.suits(column.ascending) }
+  claim if result is some(winner) {
+    winner.suits(column.ascending) and is_fair_to(winner.format, column.ascending)
+  }
 
   var ranked = List<(Cost, Format)>()
   for preference, notation in notations {
@@ -85,22 +96,50 @@ fn Winner.of(column: Survey, width: Width, notations: [Notation]) -> Winner? {
   Winner { format: rival, cost: rival_cost, passed_over: (least, best) }
 }
 
+// The last resort, if no format will do: the first ladder on which the column is all marks and
+// zeros.
+fn Winner.of_tiny(column: Survey, width: Width, notations: [Notation]) -> Winner? {
+  claim result?.format.notation == ladder_for_tiny(column.ascending, width, notations)
+  claim if result is some(winner) {
+    winner.format.width == width and winner.suits(column.ascending)
+  }
+
+  for preference, notation in notations {
+    if notation.ladder() is none { continue }
+    format = Format.new(notation, 0, 0, width).with_room_for(column.ascending)
+    if has_only_marks_and_zeros(format, column.ascending) {
+      return Winner { format, cost: Cost.of(format, column, preference) }
+    }
+  }
+
+  none
+}
+
+fn has_only_marks_and_zeros(format: Format, values: [Number]) -> Bool {
+  values.all(value => match format.reading(value) {
+    :number(_) => value.is_zero()
+    :too_small => true
+    :outlier => false
+  })
+}
+
 // Gives the format the caller's whole count of decimals, or else leaves it as it is.
 fn Winner.with_min_decimals(self, min_decimals: Decimals, column: Survey) -> Format {
   proved require @suits(column.ascending)
-  claim is_fair_to(result, column.ascending)
+  claim has_room_for(result, column.ascending)
+  claim if is_fair_to(@format, column.ascending) { is_fair_to(result, column.ascending) }
   claim only_adds_decimals(result, @format, min_decimals)
   claim hides_no_more(result, @format, column.ascending)
 
   if @format.scale != 0 or @format.notation is :exponent | :scientific { return @format }
 
-  // An empty column has room for as many as a format can hold.
-  room = if column.ascending.is_empty() { Size.largest() } else { @format.width }
+  // Marks get no more decimals than a number could, and an empty column all that a format can hold.
+  room = if column.ascending.is_empty() { Size.largest() } else { @format.width - "0.".size }
   if min_decimals <= @format.decimals or min_decimals > room { return @format }
 
   finer = @format.with_decimals(min_decimals).with_room_for(column.ascending)
   is_as_good = not sets_more_apart(finer, @format, column.ascending)
-    and bands_if_fair(finer, column) is not none
+    and fits_all_on_ladder(finer, column.ascending)
     and @is_matched_by(finer, column)
   if is_as_good { finer } else { @format }
 }
@@ -117,7 +156,7 @@ fn sets_more_apart(finer: Format, usual: Format, values: [Number]) -> Bool {
 // Whether a finer format tells the values apart well enough to take the winner's place. Its
 // decimals may crowd out the bounds that tell tiny values apart.
 fn Winner.is_matched_by(self, finer: Format, column: Survey) -> Bool {
-  proved require @suits(column.ascending), is_fair_to(finer, column.ascending)
+  proved require @suits(column.ascending), has_room_for(finer, column.ascending)
 
   cost = Cost.of(finer, column, @cost.preference)
   if cost.not_told_apart > @cost.not_told_apart { return false }
@@ -315,10 +354,15 @@ fn all_end_early(format: Format, values: [Number]) -> Bool {
   values.all(value => value.exponent > shared_place)
 }
 
-// Only a value that dwarfs most of the others is set apart, and scientific notation marks none.
-// No format marks them all. A ladder has room for every value that's on it.
+// Whether a format will do. It mustn't mark every value.
 pub spec fn is_fair_to(format: Format, values: [Number]) -> Bool {
-  if format.notation is not :scientific and not shows_something(format, values) { return false }
+  has_room_for(format, values)
+    and (format.notation is :scientific or shows_something(format, values))
+}
+
+// Only a value that dwarfs most of the others is set apart, and scientific notation marks none. A
+// ladder has room for every value that's on it.
+pub spec fn has_room_for(format: Format, values: [Number]) -> Bool {
   every value in values {
     if format.notation is :scientific {
       format.reading(value) returns _ and format.reading(value) is :number(_)
@@ -330,8 +374,8 @@ pub spec fn is_fair_to(format: Format, values: [Number]) -> Bool {
   }
 }
 
-// Whether `found` is the comparison's winner, with perhaps more decimals, or none if nothing wins.
-// It's opaque, so that the other proofs about `fit` don't look into the comparison.
+// Whether `found` is the winner, with perhaps more decimals, or none if nothing wins. It's opaque,
+// so that the other proofs about `fit` don't look into the comparison.
 pub spec fn follows_the_winner(
   found: Format?,
   values: [Number],
@@ -348,6 +392,20 @@ pub spec fn follows_the_winner(
         and hides_no_more(format, winner.format, values)
       none => found is none
     }
+}
+
+// Whether the comparison finds no format that will do, and this is the ladder to use instead.
+pub spec fn is_last_resort(
+  notation: Notation,
+  values: [Number],
+  width: Width,
+  notations: [Notation],
+) -> Bool {
+  opaque
+  Survey.of(values) returns _
+    and Winner.by_comparison(Survey.of(values), width, notations) returns _
+    and Winner.by_comparison(Survey.of(values), width, notations) is none
+    and ladder_for_tiny(values, width, notations) == some(notation)
 }
 
 // The first notation with a ladder in which, with no decimals, every nonzero value is too small and
@@ -381,8 +439,8 @@ spec fn hides_no_more(format: Format, usual: Format, values: [Number]) -> Bool {
 }
 
 spec fn Winner.suits(self, values: [Number]) -> Bool {
-  is_fair_to(@format, values)
-    and if @passed_over is some((_, cheapest)) { is_fair_to(cheapest, values) }
+  has_room_for(@format, values)
+    and if @passed_over is some((_, cheapest)) { has_room_for(cheapest, values) }
 }
 
 // Unless the values are all zero, one that isn't shows as a number.

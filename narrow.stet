@@ -51,7 +51,7 @@ pub fn fit(
 ) -> Column fails Problem {
   claim (fails :no_notations) == notations.is_empty()
 
-  // Only the comparison refuses a column or decides its format, whatever the count.
+  // The count plays no part in whether a column is refused, or in which format it starts from.
   claim if width >= 1 and not notations.is_empty() {
     found = if succeeds { some(result.format) } else { none }
     choose.follows_the_winner(found, exact_numbers(values), width, notations, min_decimals)
@@ -115,11 +115,12 @@ pub fn fit(
     every value in values { result.format.fits_if_on_ladder(Number.of(value)) }
   }
 
-  // A column is never reduced to marks and zeros.
+  // A column is never reduced to marks and zeros, unless it's tiny and would otherwise be refused.
   claim if succeeds and any value in values { Number.of(value).digits.size > 0 } {
-    any index, cell in result.cells {
-      cell.kind is :number and Number.of(values[index]).digits.size > 0
-    }
+    choose.is_last_resort(result.format.notation, exact_numbers(values), width, notations)
+      or any index, cell in result.cells {
+        cell.kind is :number and Number.of(values[index]).digits.size > 0
+      }
   }
 
   // No value is hidden without being handed back.
@@ -150,6 +151,10 @@ pub fn fit(
   shown = numbers.map(number => format.cell(number))
   var outliers = List<Outlier>()
   for index, cell in shown {
+    invariant every row in 0..index {
+      (shown[row].kind is :outlier) == any outlier in outliers { outlier.index == row }
+    }
+
     if cell.kind is :outlier { outliers.push(Outlier { index, value: values[index] }) }
   }
 

@@ -166,6 +166,26 @@ test "a ladder marks a column of tiny values, if it would otherwise be refused" 
   expect shown("1e-40 0", 7, [:metric, :compact]) == "|    <1q|     0 |"
 }
 
+test "a tiny column is only marked in a ladder, where no format will do and its zeros fit" {
+  expect column("1e-40 0", 7, [:prefix]) fails :too_narrow(7)
+  expect shown("0.000004 0.000002", 7, [:compact, :grouped]) == "|      4|      2|in millionths"
+  expect shown("0.00004 0.00002", 7, [:compact]) == "|0.00004|0.00002|"
+  expect column("500", 2, [:compact]) fails :too_narrow(2)
+  expect column("1e-40 0", 1, [:metric]) fails :too_narrow(1)
+  expect shown("1e-40 0", 1, [:metric, :compact]) == "|~|0|"
+  expect shown("1e-40", 1, [:metric]) == "|~|"
+}
+
+test "a tiny column gets a count like any other, up to the width less 2" {
+  values = "0.000004 -0.000002 0"
+  expect shown(values, 7, [:compact], min_decimals: 2) == "|  <0.01| >-0.01|   0.00|"
+  expect shown(values, 7, [:compact], min_decimals: each(5, 6)) == "|     <1|    >-1|      0|"
+  expect shown("1e-9", 7, [:compact], min_decimals: 5) == "|     ~0|"
+  expect shown("1e-9", 7, [:compact], min_decimals: each(6, Int.max_value())) == "|     <1|"
+  expect shown("1e-40 0", 7, [:metric], min_decimals: 5) == "|    <1q|     0 |"
+  expect shown("-0.00004", 7, [:compact], min_decimals: 5) == "|    >-1|"
+}
+
 test "zeros don't make the other values outliers" {
   expect shown("0 0 0 0 2e9", 3, [:plain]) == "|  0|  0|  0|  0|  2|in billions"
 }

@@ -33,3 +33,12 @@ proof fn holding_the_ordinary(format: Format, column: Survey) {
     holding_the_middle(format, column.ordinary_ends, shown, value)
   }
 }
+
+proof fn tiny_in_any_order(a: [Number], b: [Number], width: Width, notations: [Notation]) {
+  require is_permutation(a, b)
+  claim ladder_for_tiny(a, width, notations) == ladder_for_tiny(b, width, notations)
+
+  prove every notation in notations {
+    suits_tiny(notation, a, width) == suits_tiny(notation, b, width)
+  }
+}
