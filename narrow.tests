@@ -98,6 +98,15 @@ test "a large value is only set apart if that tells more values apart" {
   expect shown("1.11 1.22 1.33 5000", 4, [:plain]) == "|1.11|1.22|1.33| >>>|"
 }
 
+test "a value isn't set apart for a difference that one more decimal would hide" {
+  expect shown("12 25 40 9999.949 9999.951", 7, [:grouped])
+    == "|     12|     25|     40| 10,000| 10,000|"
+  expect shown("1000 2000 3000 99949 99951", 4, [:plain])
+    == "|   1|   2|   3| 100| 100|in thousands"
+  expect shown("1 2 3 999.949 999.951", 6, [:grouped]) == "|  1.00|  2.00|  3.00|999.95|999.95|"
+  expect shown("1.1 1.2 1.3 1.4 99.9 100", 4, [:plain]) == "| 1.1| 1.2| 1.3| 1.4|99.9| >>>|"
+}
+
 test "a value is only an outlier beyond ten times the median" {
   expect shown("1.01 1.02 1.03 10.3", 4, [:plain]) == "| 1.0| 1.0| 1.0|10.3|"
   expect shown("1.01 1.02 1.03 10.31", 4, [:plain]) == "|1.01|1.02|1.03| >>>|"
