@@ -141,15 +141,14 @@ fn count_differing_pairs(cells: [Cell]) -> Int {
   cells.sum(cell => cells.count(other => other.text != cell.text)) / 2
 }
 
-// The most rows that differ from each other both in their text and with one more decimal. Each row
-// joins a text to such a closer look, so that's the largest matching of the one to the other.
+// The most rows that differ from each other both in their text and with one more decimal, whether
+// or not that would fit. Each row joins a text to such a closer look, so that's the largest
+// matching of the one to the other.
 fn Choice.told_apart(self, values: [i128], cells: [Cell]) -> Int {
   finer = Choice { ..self, decimals: @decimals + 1 }
   var looks = Map<Text, List<Text>>()
   for row, value in values {
-    cell = cells[row]
-    look = if cell.kind is :outlier { cell.text } else { "{value.sign()} {finer.rounded(value)}" }
-    looks.get_or_insert(cell.text, []).push(look)
+    looks.get_or_insert(cells[row].text, []).push("{value.sign()} {finer.rounded(value)}")
   }
 
   var matched = Map<Text, Text>()
@@ -367,6 +366,14 @@ test "every stepped column gets the best format" (seed: u64) { check_choice(Samp
 
 test "3,000 fixed columns of prices get the best format" {
   check_choice(Sample.priced(u64(each(0..3000))))
+}
+
+test "3,000 fixed borderline columns get the best format" {
+  check_choice(Sample.borderline(u64(each(0..3000))))
+}
+
+test "every borderline column gets the best format" (seed: u64) {
+  check_choice(Sample.borderline(seed))
 }
 
 test "3,000 fixed tiny columns get the best format" {

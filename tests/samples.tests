@@ -181,6 +181,32 @@ pub fn Sample.priced(seed: u64) -> Sample {
   Sample { values, unit: -9, width, notations, min_decimals: 1 + rng.below(4) }
 }
 
+// A few short values, and some far beyond them that are close to where rounding adds a digit, so
+// that one may fit while the next doesn't. That's sometimes at the top of a ladder, and some
+// columns have a vast value too.
+pub fn Sample.borderline(seed: u64) -> Sample {
+  var rng = random.new(seed)
+  negatives_in_two = rng.below(3)
+  carry = 10 + rng.below(5)
+  tie = carry - 2 - rng.below(5)
+  nudge = ten_to(tie - 1 - rng.below(3))
+
+  var values = List<i128>()
+  for _ in 0..3 + rng.below(5) { values.push((1 + rng.below(40)) * ten_to(8 - rng.below(2))) }
+
+  sign = if rng.below(2) < negatives_in_two { -1 } else { 1 }
+  for _ in 0..2 + rng.below(2) {
+    values.push(sign * (ten_to(carry) - 5 * ten_to(tie) + (rng.below(13) - 6) * nudge))
+  }
+
+  if rng.below(3) == 0 { values.push(sign * ten_to(carry + rng.below(15))) }
+
+  units = [-8, -8, -rng.below(15), 15 - carry, 33 - carry]
+  notations = some_notations(edit rng, at_most: 2)
+  width = carry - tie + rng.below(3)
+  Sample { values, unit: units[rng.below(units.size)], width, notations }
+}
+
 // Up to 5 values that are zero or under the lowest step of a ladder, which is among the notations.
 // Some would show with a few decimals, or round to 1, and half of the columns have a count.
 pub fn Sample.tiny(seed: u64) -> Sample {
@@ -213,6 +239,7 @@ pub fn each_with_min_decimals(seed: u64) -> Sample {
     Sample.lopsided(seed),
     Sample.stepped(seed),
     Sample.priced(seed),
+    Sample.borderline(seed),
   )
   var rng = random.new(~seed)
   Sample { ..sample, min_decimals: 1 + rng.below(sample.width + 1) }
