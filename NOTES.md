@@ -27,7 +27,7 @@ None.
 - In `:compact` and `:metric`, whether a value is off the ladder depends on the decimals. 999.96 trillion is off it with one decimal, and on it with two.
 - A value is on the step where it's written, so 0.9996 shown as `1` in `:metric` needs no room for a suffix.
 - An outlier is more than ten times the median size, and has no digits in its cell. It needs no gap below it: in a width of 4, the values 1.1, 1.2, 1.3, 1.4, 99.9 and 100 show 99.9 and hide 100.
-- In rule 6, a difference that one more decimal would hide doesn't count. So in a width of 4, the values 1.46, 1.54, 3 and 5000 hide 5000, though 1, 2, 3 and 5000 would all differ.
+- In rule 6, a difference that one more decimal would hide doesn't count. So in a width of 4, the values 1.46, 1.54, 3 and 5000 hide 5000, though 1, 2, 3 and 5000 would all differ. That also holds between a value that's set apart and one that isn't, even if that one is too small.
 - In rule 6, `~0` is told apart from a bound such as `<0.1`, and two cells of `~0` are alike. A bound is written wherever it fits in the chosen format.
 - Scientific notation has no marks. It's only used if every value fits in it, so with no other notation, 1, 2, 3 and 1e-100 are refused in a width of 5.
 - Notes are in English, from "in trillionths" to "in trillions". Beyond those they read "in units of 1e15".

@@ -101,7 +101,7 @@ A format is *sparse* if fewer than a quarter of the nonzero rows show as numbers
 
 The formats that remain are compared as follows. Each line only breaks a tie in the ones above it.
 
-1. The most values that can all be told apart. A difference doesn't count if one more decimal would hide it, so 1.4999999 and 1.5000001 aren't shown as 1 and 2 where 1.500 fits. Two cells of `~0` are alike, whatever their signs. A cell of `~0` and a bound such as `<0.01` are told apart.
+1. The most values that can all be told apart. A difference doesn't count if one more decimal would hide it, so 1.4999999 and 1.5000001 aren't shown as 1 and 2 where 1.500 fits. That holds even if one of the two is set apart, and whether or not the decimal would fit. Two cells of `~0` are alike, whatever their signs. A cell of `~0` and a bound such as `<0.01` are told apart.
 2. The fewest outliers, and then the fewest values that are too small.
 3. The fewest values rounded to less than three significant digits.
 4. The notation that comes first in your list.

@@ -28,16 +28,16 @@ pub fn Score.of(format: Format, ascending: [Number]) -> Score {
 
   var last_counted: Row? = none, has_counted_tiny = false
 
-  // One row stands for a band whose cells are all alike. Of the tiny values, the one nearest to
-  // zero is the easiest to tell from a number.
+  // One row stands for a band whose cells are all alike. It's the one that's farthest from the
+  // numbers, and so the easiest to tell from them.
   for values in [
-    bands.far_below.last_items(1),
+    bands.far_below.first_items(1),
     bands.negative,
     bands.tiny_negative.last_items(1),
     bands.zeros.first_items(1),
     bands.tiny_positive.first_items(1),
     bands.positive,
-    bands.far_above.first_items(1),
+    bands.far_above.last_items(1),
   ] {
     for value in values {
       row = Row { value, reading: format.reading(value) }
@@ -71,7 +71,9 @@ fn Score.add_digits(edit self, row: Row) {
 fn are_told_apart(format: Format, a: Row, b: Row) -> Bool {
   if a.value.sign() != b.value.sign() { return true }
   if a.reading == b.reading { return false }
-  if a.reading is :outlier or b.reading is :outlier { return true }
+
+  // This comes before rounding, which would write out every zero of 1e1000000.
+  if (a.value.magnitude() - b.value.magnitude()).abs() > 1 { return true }
 
   // A difference that one more decimal would hide is an accident of rounding. If it counted,
   // 1.4999999 and 1.5000001 would be shown as 1 and 2. Without it, more decimals never score worse.

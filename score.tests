@@ -20,6 +20,12 @@ test "close values count once for each step that they cover" {
   expect score("1.0 1.049 1.051 1.1 1.149 1.151").told_apart == 3
 }
 
+test "an outlier only counts if one more decimal would tell it from the numbers" {
+  expect score("-99.951 -99.949 999.949 999.951").told_apart == 2
+  expect score("-99.96 -99.949 999.949 999.96").told_apart == 4
+  expect score("-1e1000000000000 -99.951 -99.949 999.949 999.951 1e1000000000000").told_apart == 4
+}
+
 test "each kind of loss is counted" {
   expect score("0.012 1.5 2.34 56.78 123456")
     == Score { told_apart: 5, outliers: 1, too_small: 1, rough: 1, digits_kept: 7 }
