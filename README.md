@@ -81,6 +81,18 @@ The format is chosen as usual, and then gets your count if it has fewer decimals
 - **Leave room for them.** A column gets your whole count, or else is exactly as it is with none. So in a width of 7 under `:grouped`, 1000, 2000 and 3500 show as `1,000`, `2,000` and `3,500`.
 - A count never sets apart a value that shows without it, and one that's set apart anyway doesn't stand in its way. Nor are decimals added that would tell fewer values apart.
 
+**One dear item can put your prices in thousands,** since a count never changes the scale. In a width of 7 under `:grouped` there's no room for `1,200.00`, so this column is scaled even with a count of 2. To keep the cents, widen the column, or list `:plain` first, which needs no room for the comma and so holds prices up to 9999.99.
+
+```text
+Price   [:grouped]   [:grouped]   [:plain, :grouped]
+           width 7      width 8              width 7
+      in thousands
+19.99      0.01999        19.99                19.99
+ 5.49      0.00549         5.49                 5.49
+  120      0.12000       120.00               120.00
+ 1200      1.20000     1,200.00              1200.00
+```
+
 ## Cells
 There's one cell for each value, in the same order, padded to exactly the width. `column.format` has the chosen `notation`, `scale` (a power of ten, or 0 if each cell has its own) and `decimals`.
 

@@ -340,6 +340,15 @@ test "only a column with a scale of 0 gets more decimals" {
     == "|   12.3|   45.6|in millionths"
 }
 
+test "README's dear item puts prices in thousands, unless the column is wider or plain" {
+  prices = "19.99 5.49 120 1200"
+  expect shown(prices, 7, [:grouped], min_decimals: 2)
+    == "|0.01999|0.00549|0.12000|1.20000|in thousands"
+  expect shown(prices, 8, [:grouped], min_decimals: 2) == "|   19.99|    5.49|  120.00|1,200.00|"
+  expect shown(prices, 7, [:plain, :grouped], min_decimals: 2)
+    == "|  19.99|   5.49| 120.00|1200.00|"
+}
+
 test "a column with exponents gets no more decimals" {
   expect shown("1500 20000", 9, [:scientific], min_decimals: 2) == "|    1.5e3|    2.0e4|"
   expect shown("1.5 20", 9, [:exponent], min_decimals: 2) == "|    1.5e0|   20.0e0|"
