@@ -107,6 +107,13 @@ test "a value isn't set apart for a difference that one more decimal would hide"
   expect shown("1.1 1.2 1.3 1.4 99.9 100", 4, [:plain]) == "| 1.1| 1.2| 1.3| 1.4|99.9| >>>|"
 }
 
+test "a decimal that swaps one outlier for another has to tell as many values apart" {
+  // With two decimals 999.96 would fit, but -100.5 wouldn't, and would look like -5e9.
+  values = "1.1 1.2 1.3 1.4 -100.5 -5e9 999.96"
+  expect shown(values, 6, [:grouped], min_decimals: each(0, 2))
+    == "|   1.1|   1.2|   1.3|   1.4|-100.5|   <<<|   >>>|"
+}
+
 test "a value is only an outlier beyond ten times the median" {
   expect shown("1.01 1.02 1.03 10.3", 4, [:plain]) == "| 1.0| 1.0| 1.0|10.3|"
   expect shown("1.01 1.02 1.03 10.31", 4, [:plain]) == "|1.01|1.02|1.03| >>>|"
