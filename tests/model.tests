@@ -376,6 +376,15 @@ test "every borderline column gets the best format" (seed: u64) {
   check_choice(Sample.borderline(seed))
 }
 
+test "a column gets the best format, whichever far values come and go with a decimal" {
+  hundredths: List<i128> = [99_96, 100_50, 999_60, 999_96, 1000_50, 9999_96, 5_000_000_000_00]
+  far = hundredths + hundredths.map(size => -size)
+  first = each(0..far.size)
+  second = each(first..far.size)
+  values: List<i128> = [110, 120, 130, 140, far[first], far[second], far[each(second..far.size)]]
+  check_choice(Sample { values, unit: -2, width: each(4..=7), notations: [each(:plain, :grouped)] })
+}
+
 test "3,000 fixed tiny columns get the best format" {
   check_choice(Sample.tiny(u64(each(0..3000))))
 }
