@@ -144,8 +144,7 @@ fn Winner.with_min_decimals(self, min_decimals: Decimals, column: Survey) -> For
   if is_as_good { finer } else { @format }
 }
 
-// Counting the outliers wouldn't do. With another decimal, 1,000.0 may shrink to 999.96 and come
-// back, while -100.5 grows and goes.
+// Counting the outliers wouldn't do, since a decimal may swap one for another (see `precisions`).
 fn sets_more_apart(finer: Format, usual: Format, values: [Number]) -> Bool {
   proved require finer.notation is not :scientific, usual.notation is not :scientific
   claim result or hides_no_more(finer, usual, values)
@@ -266,7 +265,8 @@ fn scales(column: Survey, notation: Notation, width: Width) -> List<Int> {
 
 // The precisions that could win in one notation and scale. More decimals never cost more, unless
 // they crowd out a value or make tiny values of both signs alike, so this keeps only the finest for
-// each such loss.
+// each such loss. The outliers on each side count apart. With another decimal, 1,000.0 may shrink
+// to 999.96 and come back, while -100.5 grows and goes.
 fn precisions(column: Survey, base: Format) -> List<Format> {
   proved require base.notation is not :scientific
   claim every format in result { is_fair_to(format, column.ascending) }
@@ -274,21 +274,36 @@ fn precisions(column: Survey, base: Format) -> List<Format> {
     format.width == base.width and format.notation == base.notation
   }
 
-  var found = List<Format>(), least_loss = (column.ascending.size + 1, false)
+  var found = List<Format>(), last_loss: Loss? = none
   for decimals in reverse 0..=exact_decimals(column, base).clamp(0, base.width) {
     format = base.with_decimals(decimals).with_room_for(column.ascending)
     bands = bands_if_fair(format, column) else continue
     if has_idle_decimal(format, bands) { continue }
-    loss = (bands.count_outliers(), bands.merges_signs(format))
-    if loss < least_loss {
-      found.push(format)
-      least_loss = loss
-    }
-
-    if loss == (0, false) { break }
+    loss = Loss.of(format, bands)
+    if last_loss is some(last) and loss.includes(last) { continue }
+    found.push(format)
+    if loss == Loss {} { break }
+    last_loss = loss
   }
 
   found
+}
+
+// What a format's decimals may have crowded out.
+type Loss { far_below: Int = 0, far_above: Int = 0, merges_signs: Bool = false }
+
+fn Loss.of(format: Format, bands: Bands) -> Loss {
+  Loss {
+    far_below: bands.far_below.size,
+    far_above: bands.far_above.size,
+    merges_signs: bands.merges_signs(format),
+  }
+}
+
+fn Loss.includes(self, other: Loss) -> Bool {
+  @far_below >= other.far_below
+    and @far_above >= other.far_above
+    and (@merges_signs or not other.merges_signs)
 }
 
 // What a format makes of the column, or none if it won't do. Short columns are slower without
