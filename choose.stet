@@ -152,10 +152,15 @@ fn sets_more_apart(finer: Format, usual: Format, values: [Number]) -> Bool {
   values.any(value => finer.reading(value) is :outlier and usual.reading(value) is not :outlier)
 }
 
-// Whether a finer format tells the values apart well enough to take the winner's place. Its
-// decimals may crowd out the bounds that tell tiny values apart.
+// Whether a finer format tells the values apart well enough to take the winner's place. It
+// hides no more of them, so it can only tell fewer apart by making tiny values of both signs alike.
 fn Winner.is_matched_by(self, finer: Format, column: Survey) -> Bool {
   proved require @suits(column.ascending), has_room_for(finer, column.ascending)
+
+  // Scoring reads every row, and is seldom needed.
+  if @passed_over is none and not Bands.of(finer, column.ascending).merges_signs(finer) {
+    return true
+  }
 
   cost = Cost.of(finer, column, @cost.preference)
   if cost.not_told_apart > @cost.not_told_apart { return false }

@@ -73,7 +73,8 @@ fn are_told_apart(format: Format, a: Row, b: Row) -> Bool {
   if a.reading == b.reading { return false }
 
   // This comes before rounding, which would write out every zero of 1e1000000.
-  if (a.value.magnitude() - b.value.magnitude()).abs() > 1 { return true }
+  has_outlier = a.reading is :outlier or b.reading is :outlier
+  if has_outlier and (a.value.magnitude() - b.value.magnitude()).abs() > 1 { return true }
 
   // A difference that one more decimal would hide is an accident of rounding. If it counted,
   // 1.4999999 and 1.5000001 would be shown as 1 and 2. Without it, more decimals never score worse.
