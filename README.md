@@ -78,7 +78,7 @@ for cell in column.cells { Console.print(cell.text) }
 The format is chosen as usual, and then gets your count if it has fewer decimals. Its notation, scale and note never change, and `column.format.decimals` is the count that's shown.
 - Only a column with a scale of 0 gets more, since the decimals of one "in millions" aren't cents. `:compact` and `:metric` get them on every step, as in `19.90` and `4.50K`. `:exponent` and `:scientific` never do.
 - A bound goes by the decimals that are shown, so `<1` becomes `<0.01`, or `~0` if that doesn't fit.
-- **Leave room for them.** A column gets your whole count, or else is exactly as it is with none. So in a width of 7 under `:grouped`, 1000, 2000 and 3500 show as `1,000`, `2,000` and `3,500`.
+- **Leave room for them.** A column gets your whole count, or else is exactly as it is with none. So with a count of 2 in a width of 7 under `:grouped`, 1000, 2000 and 3500 stay `1,000`, `2,000` and `3,500`.
 - A count never sets apart a value that shows without it, and one that's set apart anyway doesn't stand in its way. Nor are decimals added that would tell fewer values apart.
 
 **One dear item can put your prices in thousands,** since a count never changes the scale. In a width of 7 under `:grouped` there's no room for `1,200.00`, so this column is scaled even with a count of 2. To keep the cents, widen the column, or list `:plain` first, which needs no room for the comma and so holds prices up to 9999.99.
@@ -146,7 +146,7 @@ Where the proofs stop:
 These are only tested:
 - Which format is chosen, and so which values are set apart or marked as too small.
 - That a quarter of the nonzero rows show as numbers if they can, and that no two values look alike if a format in the comparison tells them all apart.
-- That a column gets `min_decimals` where it has room, and a tiny one no more than the width less 2. Also that the added decimals never tell fewer values apart, or make the column sparse.
+- That a column gets `min_decimals` where it has room, and that a tiny one starts with no decimals and never gets more than the width less 2. Also that the added decimals never tell fewer values apart, or make the column sparse.
 - Where the commas go, that a bound lines up with the numbers, that other marks are at the right edge, that a ladder keeps no room when no value has a suffix, and that `~0` is only used when the bound doesn't fit.
 - That the comparison finds a format whenever one will do, and that `fit` doesn't panic. A width too great for the cells to fit in memory will panic.
 
