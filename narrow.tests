@@ -93,6 +93,14 @@ test "an outlier is set apart, and comes back exactly" {
   ]
 }
 
+test "marks shrink to fit a width of 2 or 1" {
+  values = "1.1 2.2 3.3 500 -500"
+  expect shown(values, 2, [:plain]) == "| 1| 2| 3|>>|<<|"
+  expect column(values, 2, [:plain]).outliers
+    == [Outlier { index: 3, value: exact("500") }, Outlier { index: 4, value: exact("-500") }]
+  expect shown("1 2 3 500 0.01", 1, [:plain]) == "|1|2|3|>|~|"
+}
+
 test "a large value is only set apart if that tells more values apart" {
   expect shown("1.11 2.22 3.33 5000", 4, [:plain]) == "|   1|   2|   3|5000|"
   expect shown("1.11 1.22 1.33 5000", 4, [:plain]) == "|1.11|1.22|1.33| >>>|"
@@ -105,6 +113,11 @@ test "a value isn't set apart for a difference that one more decimal would hide"
     == "|   1|   2|   3| 100| 100|in thousands"
   expect shown("1 2 3 999.949 999.951", 6, [:grouped]) == "|  1.00|  2.00|  3.00|999.95|999.95|"
   expect shown("1.1 1.2 1.3 1.4 99.9 100", 4, [:plain]) == "| 1.1| 1.2| 1.3| 1.4|99.9| >>>|"
+}
+
+test "a large value is set apart if the others would only differ by an accident of rounding" {
+  // With no decimals these would all differ, but 1.46 and 1.54 are both 1.5 with one.
+  expect shown("1.46 1.54 3 5000", 4, [:plain]) == "|1.46|1.54|3.00| >>>|"
 }
 
 test "a decimal that swaps one outlier for another has to tell as many values apart" {
@@ -192,6 +205,11 @@ test "a tiny column is only marked in a ladder, where no format will do and its 
   expect shown("1e-40", 1, [:metric]) == "|~|"
 }
 
+test "a column is only tiny if no value rounds to 1" {
+  expect shown("-0.49 0.3", 2, [:compact]) == "|~0|<1|"
+  expect shown("-0.5 0.3", 2, [:compact]) == "|-1|<1|"
+}
+
 test "a tiny column gets a count like any other, up to the width less 2" {
   values = "0.000004 -0.000002 0"
   expect shown(values, 7, [:compact], min_decimals: 2) == "|  <0.01| >-0.01|   0.00|"
@@ -215,6 +233,10 @@ test "a prefix or an exponent is shared by every cell, and needs no note" {
   expect shown("1200000 34500000 400000", 6, [:exponent]) == "| 1.2e6|34.5e6| 0.4e6|"
   expect shown("0.0000125 0.00034 1e-12", 7, [:prefix]) == "|  12.5µ| 340.0µ|  <0.1µ|"
   expect shown("999500 12000", 4, [:prefix]) == "|1.0M|  ~0|"
+}
+
+test "a bound has the exponent that the numbers share" {
+  expect shown("0.0000125 -0.00034 1e-12", 7, [:exponent]) == "|  13e-6|-340e-6|  <1e-6|"
 }
 
 test "each power of 1,000 has its prefix, as far as they go" {
@@ -241,6 +263,11 @@ test "rounding that adds a digit raises the exponent, which may need more room" 
 test "scientific notation wins for spread values, and loses for close ones" {
   expect shown("0.001 0.002 1e9 2e9", 4, [:plain, :scientific]) == "|1e-3|2e-3|1e9 |2e9 |"
   expect shown("1001e6 1002e6", 4, [:scientific, :plain]) == "|1001|1002|in millions"
+}
+
+test "scientific notation wins over one that's listed first but would set a value apart" {
+  expect shown("19.90 5.50 120 4294967295", 7, [:grouped, :scientific], min_decimals: 2)
+    == "|1.990e1|5.500e0|1.200e2|4.295e9|"
 }
 
 test "each cell has its own SI prefix, where no one scale holds the values" {
@@ -285,10 +312,19 @@ test "a value that's off the ladder takes more digits, or is set apart" {
   expect column("1e30 2e30", 7, [:compact]) fails :too_narrow(7)
 }
 
+test "the metric ladder ends at Q" {
+  expect shown("5 1200 2e33 1e40", 7, [:metric]) == "|   5.0 |   1.2k|2000.0Q|    >>>|"
+}
+
 test "a ladder competes with the other notations" {
   expect shown("950000 1250000 1310000", 7, [:compact, :grouped]) == "|950.00K|  1.25M|  1.31M|"
   expect shown("950000 1250000 1251000", 7, [:compact, :grouped])
     == "|  0.950|  1.250|  1.251|in millions"
+}
+
+test "of two ladders that do equally well, the first is used" {
+  expect shown("1500 2500000000", 7, [:compact, :metric]) == "|   1.5K|   2.5B|"
+  expect shown("1500 2500000000", 7, [:metric, :compact]) == "|   1.5k|   2.5G|"
 }
 
 test "room is only kept for a suffix if some value has one" {
@@ -354,6 +390,13 @@ test "README's dear item puts prices in thousands, unless the column is wider or
   expect shown(prices, 8, [:grouped], min_decimals: 2) == "|   19.99|    5.49|  120.00|1,200.00|"
   expect shown(prices, 7, [:plain, :grouped], min_decimals: 2)
     == "|  19.99|   5.49| 120.00|1200.00|"
+}
+
+test "README's unrounded float gives prices more than their cents" {
+  expect shown("19.90 5.50 120 0.30000000000000004", 12, [:grouped], min_decimals: 2)
+    == "| 19.90000000|  5.50000000|120.00000000|  0.30000000|"
+  expect shown("19.90 5.50 120 0.30", 12, [:grouped], min_decimals: 2)
+    == "|       19.90|        5.50|      120.00|        0.30|"
 }
 
 test "a column with exponents gets no more decimals" {
