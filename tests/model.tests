@@ -2,9 +2,7 @@
 // It shows that the package's search never skips a format that would have won.
 
 import narrow { Cell, Kind, Notation }
-import ./samples {
-  Sample, compact_letters, each_with_min_decimals, max_digits, prefix_letters, ten_to,
-}
+import ./samples { Sample, Shape, compact_letters, max_digits, prefix_letters, ten_to }
 
 // A format for values that are counts of 10^`unit`.
 data Choice { notation: Notation, scale: Int, decimals: Int, unit: Int }
@@ -336,9 +334,13 @@ fn check_choice(sample: Sample) {
   expect fitted?.cells == best.map(choice => choice.cells(sample))
 }
 
-test "3,000 fixed columns get the best format" { check_choice(Sample.new(u64(each(0..3000)))) }
+test "3,000 fixed clustered columns get the best format" {
+  check_choice(Sample.clustered(u64(each(0..3000))))
+}
 
-test "every column gets the best format" (seed: u64) { check_choice(Sample.new(seed)) }
+test "every clustered column gets the best format" (seed: u64) {
+  check_choice(Sample.clustered(seed))
+}
 
 test "300 fixed large columns get the best format" { check_choice(Sample.large(u64(each(0..300)))) }
 
@@ -368,6 +370,8 @@ test "3,000 fixed columns of prices get the best format" {
   check_choice(Sample.priced(u64(each(0..3000))))
 }
 
+test "every column of prices gets the best format" (seed: u64) { check_choice(Sample.priced(seed)) }
+
 test "3,000 fixed borderline columns get the best format" {
   check_choice(Sample.borderline(u64(each(0..3000))))
 }
@@ -391,9 +395,13 @@ test "3,000 fixed tiny columns get the best format" {
 
 test "every tiny column gets the best format" (seed: u64) { check_choice(Sample.tiny(seed)) }
 
-test "every column with a count of decimals gets the best format" (seed: u64) {
-  check_choice(each_with_min_decimals(seed))
+test "every column with min_decimals gets the best format" (seed: u64) {
+  check_choice(each(Shape.all).draw_with_min_decimals(seed))
 }
+
+// A slow test has only so many runs to share among its shapes. So each check below spends a test on
+// just these, and the last test gives every shape a shorter turn.
+const closely_searched: List<Shape> = [:clustered, :layered, :lopsided, :stepped]
 
 // If any format tells every value apart, and hides none but those far beyond the rest, the column
 // is accepted. No two values look alike, unless that format is sparse and the column's isn't. This
@@ -425,9 +433,7 @@ test "1,000 fixed columns lose no difference where a format keeps them all" {
 }
 
 test "no column loses a difference where a format keeps them all" (seed: u64) {
-  check_no_needless_loss(
-    each(Sample.new(seed), Sample.layered(seed), Sample.lopsided(seed), Sample.stepped(seed))
-  )
+  check_no_needless_loss(each(closely_searched).draw(seed))
 }
 
 // A column is accepted if any format will do, or it's all too small for a ladder. If a format that
@@ -456,13 +462,17 @@ test "1,000 fixed columns show a quarter of their nonzero rows where a format ca
 }
 
 test "every column shows a quarter of its nonzero rows where a format can" (seed: u64) {
-  check_not_blanked_out(
-    each(Sample.new(seed), Sample.layered(seed), Sample.lopsided(seed), Sample.stepped(seed))
-  )
+  check_not_blanked_out(each(closely_searched).draw(seed))
 }
 
-test "a count of decimals costs 1,000 fixed columns no difference, and blanks none out" {
+test "min_decimals costs 1,000 fixed columns no difference, and blanks none out" {
   sample = Sample.priced(u64(each(0..1000)))
+  check_no_needless_loss(sample)
+  check_not_blanked_out(sample)
+}
+
+test "no shape of column loses a difference needlessly, or is blanked out" (seed: u64) {
+  sample = each(Shape.all).draw(seed)
   check_no_needless_loss(sample)
   check_not_blanked_out(sample)
 }

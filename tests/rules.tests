@@ -2,9 +2,7 @@
 // never mislead.
 
 import narrow { Column, Notation }
-import ./samples {
-  Sample, compact_letters, each_with_min_decimals, max_digits, prefix_letters, ten_to,
-}
+import ./samples { Sample, Shape, compact_letters, max_digits, prefix_letters, ten_to }
 
 // What a cell's text says: `count` steps of 10^(`power` - `decimals`).
 data Figure { count: i128, power: Int, decimals: Int }
@@ -152,23 +150,15 @@ fn check_rules(sample: Sample) {
   }
 }
 
-fn any_sample(seed: u64) -> Sample {
-  each(
-    Sample.new(seed),
-    Sample.large(seed),
-    Sample.layered(seed),
-    Sample.lopsided(seed),
-    Sample.stepped(seed),
-  )
+test "5,000 fixed clustered columns never mislead" {
+  check_rules(Sample.clustered(u64(each(0..5000))))
 }
-
-test "5,000 fixed columns never mislead" { check_rules(Sample.new(u64(each(0..5000)))) }
 
 test "2,000 fixed large columns never mislead" { check_rules(Sample.large(u64(each(0..2000)))) }
 
 test "5,000 fixed stepped columns never mislead" { check_rules(Sample.stepped(u64(each(0..5000)))) }
 
-test "no column misleads" (seed: u64) { check_rules(any_sample(seed)) }
+test "no column misleads" (seed: u64) { check_rules(each(Shape.all).draw(seed)) }
 
 test "3,000 fixed columns of prices never mislead" {
   check_rules(Sample.priced(u64(each(0..3000))))
@@ -176,13 +166,13 @@ test "3,000 fixed columns of prices never mislead" {
 
 test "3,000 fixed tiny columns never mislead" { check_rules(Sample.tiny(u64(each(0..3000)))) }
 
-test "no column with a count of decimals misleads" (seed: u64) {
-  check_rules(each_with_min_decimals(seed))
+test "no column with min_decimals misleads" (seed: u64) {
+  check_rules(each(Shape.all).draw_with_min_decimals(seed))
 }
 
-// A count only adds decimals, and hides no value. A column that it's meant for gets all of it,
-// unless some number or bound has no room for that, and then it doesn't change.
-fn check_count(sample: Sample) {
+// `min_decimals` only adds decimals, and hides no value. A column that it's meant for gets all of
+// it, unless some number or bound has no room for that, and then it doesn't change.
+fn check_min_decimals(sample: Sample) {
   (with_count, without) = (sample.fit(), Sample { ..sample, min_decimals: 0 }.fit())
   expect (with_count is none) == (without is none)
   (some(after), some(before)) = (with_count, without) else return
@@ -204,7 +194,7 @@ fn check_count(sample: Sample) {
   }
 }
 
-// Whether a cell may have no room for the count. On a ladder, a value that was rounded up to a
+// Whether a cell may have no room for `min_decimals`. On a ladder, a value that was rounded up to a
 // step or off the top may drop back, as 1.0 does to 999.99m.
 fn is_full(column: Column, row: Int, sample: Sample) -> Bool {
   (cell, size, decimals) = (column.cells[row], sample.values[row].abs(), column.format.decimals)
@@ -223,21 +213,21 @@ fn is_full(column: Column, row: Int, sample: Sample) -> Bool {
   cell.text.contains("~") or not cell.text.starts_with(" ".repeat(needed))
 }
 
-test "3,000 fixed columns of prices get their count if they have room" {
-  check_count(Sample.priced(u64(each(0..3000))))
+test "3,000 fixed columns of prices get min_decimals if they have room" {
+  check_min_decimals(Sample.priced(u64(each(0..3000))))
 }
 
-test "every column gets its count if it has room" (seed: u64) {
-  check_count(each_with_min_decimals(seed))
+test "every column gets min_decimals if it has room" (seed: u64) {
+  check_min_decimals(each(Shape.all).draw_with_min_decimals(seed))
 }
 
 test "four characters are always enough for plain or grouped digits" (seed: u64) {
-  sample = Sample { ..any_sample(seed), width: 4, notations: [each(:plain, :grouped)] }
+  sample = Sample { ..each(Shape.all).draw(seed), width: 4, notations: [each(:plain, :grouped)] }
   expect sample.fit() is not none
 }
 
 test "the order of the rows doesn't change the format" (seed: u64) {
-  sample = any_sample(seed)
+  sample = each(Shape.all).draw(seed)
   expect Sample { ..sample, values: sample.values.reversed() }.fit()?.format == sample.fit()?.format
 }
 

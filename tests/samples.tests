@@ -30,9 +30,32 @@ pub fn ten_to(power: Int) -> i128 {
   amount
 }
 
+// Every kind of column. The function that draws each one says what it's like.
+pub type Shape = clustered | large | layered | lopsided | stepped | priced | borderline | tiny
+
+pub fn Shape.draw(self, seed: u64) -> Sample {
+  match self {
+    :clustered => Sample.clustered(seed)
+    :large => Sample.large(seed)
+    :layered => Sample.layered(seed)
+    :lopsided => Sample.lopsided(seed)
+    :stepped => Sample.stepped(seed)
+    :priced => Sample.priced(seed)
+    :borderline => Sample.borderline(seed)
+    :tiny => Sample.tiny(seed)
+  }
+}
+
+// The same column, with a `min_decimals` that may be more than its width.
+pub fn Shape.draw_with_min_decimals(self, seed: u64) -> Sample {
+  sample = @draw(seed)
+  var rng = random.new(~seed)
+  Sample { ..sample, min_decimals: 1 + rng.below(sample.width + 1) }
+}
+
 // The values cluster around a number that's often on the edge of a carry or a tie, with some
 // strays. There are up to 8 of them, in a width of up to 9.
-pub fn Sample.new(seed: u64) -> Sample {
+pub fn Sample.clustered(seed: u64) -> Sample {
   var rng = random.new(seed)
   centers = [0, 95, 1_000, 9_995, 14_999, 50_000, 99_995, rng.below(100_000)]
   center = centers[rng.below(centers.size)]
@@ -49,7 +72,7 @@ pub fn Sample.new(seed: u64) -> Sample {
       else => (center + rng.below(12) - 5) * ten_to(power)
     }
 
-    values.push(if rng.below(3) < negatives_in_three { -size } else { size })
+    values.push(with_some_sign(edit rng, size, negatives_in_three))
   }
 
   notations = some_notations(edit rng, at_most: 3)
@@ -76,7 +99,7 @@ pub fn Sample.large(seed: u64) -> Sample {
       (center + rng.below(spread) - spread / 2) * ten_to(power)
     }
 
-    values.push(if rng.below(3) < negatives_in_three { -size } else { size })
+    values.push(with_some_sign(edit rng, size, negatives_in_three))
   }
 
   edges = [-1000, -100, -33, -30, -10, 0, 10, 30, 33, 100, 1000, rng.below(81) - 40]
@@ -97,7 +120,7 @@ pub fn Sample.layered(seed: u64) -> Sample {
     power = rng.below(30)
     for _ in 0..1 + rng.below(8) {
       size = (least + rng.below(spread)) * ten_to(power)
-      values.push(if rng.below(3) < negatives_in_three { -size } else { size })
+      values.push(with_some_sign(edit rng, size, negatives_in_three))
     }
   }
 
@@ -123,7 +146,7 @@ pub fn Sample.lopsided(seed: u64) -> Sample {
   }
 
   if rng.below(2) == 0 { sizes.grow_by(1 + rng.below(20), 0) }
-  values = sizes.map(size => if rng.below(3) < negatives_in_three { -size } else { size })
+  values = sizes.map(size => with_some_sign(edit rng, size, negatives_in_three))
   notations = some_notations(edit rng, at_most: 2)
   Sample { values, unit: -rng.below(50), width: 1 + rng.below(9), notations }
 }
@@ -144,13 +167,10 @@ pub fn Sample.stepped(seed: u64) -> Sample {
       else => (1 + rng.below(10.pow(1 + rng.below(3)))) * ten_to(step - rng.below(2))
     }
 
-    values.push(if rng.below(3) < negatives_in_three { -size } else { size })
+    values.push(with_some_sign(edit rng, size, negatives_in_three))
   }
 
-  var notations = if rng.below(3) == 0 { some_notations(edit rng, at_most: 2) } else { List() }
-  notations.push_unique(if rng.below(2) == 0 { :metric } else { :compact })
-  rng.shuffle(edit notations)
-
+  notations = notations_with_ladder(edit rng, others_one_in: 3)
   landmarks = if notations.has(:metric) { [-30, 0, 30] } else { [0, 3, 12] }
   first_step = landmarks[rng.below(landmarks.size)] - 3 * rng.below(steps + 1)
   Sample { values, unit: first_step - 12, width: 1 + rng.below(10), notations }
@@ -173,7 +193,7 @@ pub fn Sample.priced(seed: u64) -> Sample {
     }
 
     for _ in 0..1 + rng.below(1 + rng.below(8)) {
-      values.push(if rng.below(3) < negatives_in_three { -size } else { size })
+      values.push(with_some_sign(edit rng, size, negatives_in_three))
     }
   }
 
@@ -219,36 +239,31 @@ pub fn Sample.tiny(seed: u64) -> Sample {
   for _ in 0..1 + rng.below(5) {
     leads = [0, 0, 49, 50, 1 + rng.below(99)]
     size = leads[rng.below(leads.size)] * ten_to(rng.below(most_digits))
-    values.push(if rng.below(3) < negatives_in_three { -size } else { size })
+    values.push(with_some_sign(edit rng, size, negatives_in_three))
   }
 
-  var notations = if rng.below(2) == 0 { some_notations(edit rng, at_most: 2) } else { List() }
-  notations.push_unique(if rng.below(2) == 0 { :metric } else { :compact })
-  rng.shuffle(edit notations)
-
+  notations = notations_with_ladder(edit rng, others_one_in: 2)
   unit = if rng.below(2) == 0 { -11 } else { -41 }
   Sample { values, unit, width, notations, min_decimals: rng.below(2) * rng.below(width + 1) }
 }
 
-// Each kind of column, with a least count of decimals that may be more than its width.
-pub fn each_with_min_decimals(seed: u64) -> Sample {
-  sample = each(
-    Sample.new(seed),
-    Sample.large(seed),
-    Sample.layered(seed),
-    Sample.lopsided(seed),
-    Sample.stepped(seed),
-    Sample.priced(seed),
-    Sample.borderline(seed),
-  )
-  var rng = random.new(~seed)
-  Sample { ..sample, min_decimals: 1 + rng.below(sample.width + 1) }
+fn with_some_sign(edit rng: random.Rng, size: i128, negatives_in_three: Int) -> i128 {
+  if rng.below(3) < negatives_in_three { -size } else { size }
 }
 
 fn some_notations(edit rng: random.Rng, at_most: Int) -> List<Notation> {
   var notations: List<Notation> = Notation.all
   rng.shuffle(edit notations)
   notations.truncate(1 + rng.below(at_most))
+  notations
+}
+
+// A ladder, which one time in `others_one_in` has up to two other notations beside it.
+fn notations_with_ladder(edit rng: random.Rng, others_one_in: Int) -> List<Notation> {
+  has_others = rng.below(others_one_in) == 0
+  var notations = if has_others { some_notations(edit rng, at_most: 2) } else { List() }
+  notations.push_unique(if rng.below(2) == 0 { :metric } else { :compact })
+  rng.shuffle(edit notations)
   notations
 }
 
