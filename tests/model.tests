@@ -1,11 +1,11 @@
 // A slow version of the choice, which writes the column out in every format and compares the text.
-// It shows that the package's search never skips a format that would have won.
+// It follows README.md, and shares no code with the package. against_model.tests uses it.
 
 import narrow { Cell, Kind, Notation }
-import ./samples { Sample, Shape, compact_letters, max_digits, prefix_letters, ten_to }
+import ./samples { Sample, compact_letters, max_digits, prefix_letters, ten_to }
 
 // A format for values that are counts of 10^`unit`.
-data Choice { notation: Notation, scale: Int, decimals: Int, unit: Int }
+pub data Choice { notation: Notation, scale: Int, decimals: Int, unit: Int }
 
 fn Choice.first_place(self, value: i128) -> Int {
   if value == 0 { 0 } else { "{value.abs()}".size - 1 + @unit }
@@ -70,7 +70,7 @@ fn Choice.suffix(self, value: i128) -> Text {
   }
 }
 
-fn Choice.cells(self, sample: Sample) -> List<Cell> {
+pub fn Choice.cells(self, sample: Sample) -> List<Cell> {
   room = sample.values.map(value => @suffix(value).char_count()).max() else 0
   sample.values.map(value => {
     rounded = @rounded(value)
@@ -92,12 +92,12 @@ fn first_that_fits(texts: [Text], kind: Kind, width: Int) -> Cell? {
   Cell { text: text.pad_start(width), kind }
 }
 
-fn ordinary_values(values: [i128]) -> List<i128> {
+pub fn ordinary_values(values: [i128]) -> List<i128> {
   sizes = values.filter(value => value != 0).map(value => value.abs()).sorted()
   values.filter(value => value == 0 or value.abs() <= 10 * sizes[sizes.size / 2])
 }
 
-fn Choice.may_set_apart(self, value: i128, ordinary: [i128]) -> Bool {
+pub fn Choice.may_set_apart(self, value: i128, ordinary: [i128]) -> Bool {
   not ordinary.has(value) and match @notation {
     :plain | :grouped | :prefix | :exponent => true
     :scientific => false
@@ -106,7 +106,7 @@ fn Choice.may_set_apart(self, value: i128, ordinary: [i128]) -> Bool {
   }
 }
 
-fn Choice.is_allowed(self, values: [i128], ordinary: [i128], cells: [Cell]) -> Bool {
+pub fn Choice.is_allowed(self, values: [i128], ordinary: [i128], cells: [Cell]) -> Bool {
   if @notation is :scientific { return cells.all(cell => cell.kind is :number) }
   var has_digits = false
   for row, value in values {
@@ -142,7 +142,7 @@ fn count_differing_pairs(cells: [Cell]) -> Int {
 // The most rows that differ from each other both in their text and with one more decimal, whether
 // or not that would fit. Each row joins a text to such a closer look, so that's the largest
 // matching of the one to the other.
-fn Choice.told_apart(self, values: [i128], cells: [Cell]) -> Int {
+pub fn Choice.told_apart(self, values: [i128], cells: [Cell]) -> Int {
   finer = Choice { ..self, decimals: @decimals + 1 }
   var looks = Map<Text, List<Text>>()
   for row, value in values {
@@ -226,7 +226,7 @@ fn scales(sample: Sample, notation: Notation) -> List<Int> {
   found
 }
 
-fn all_choices(sample: Sample) -> List<Choice> {
+pub fn all_choices(sample: Sample) -> List<Choice> {
   var choices = List<Choice>()
   for notation in sample.notations {
     for scale in scales(sample, notation) {
@@ -239,7 +239,7 @@ fn all_choices(sample: Sample) -> List<Choice> {
   choices
 }
 
-fn is_sparse(values: [i128], cells: [Cell]) -> Bool {
+pub fn is_sparse(values: [i128], cells: [Cell]) -> Bool {
   zeros = values.count(value => value == 0)
   4 * (cells.count(cell => cell.kind is :number) - zeros) < values.size - zeros
 }
@@ -253,21 +253,41 @@ fn remaining_choices(sample: Sample) -> List<Choice> {
   if dense.is_empty() { allowed } else { dense }
 }
 
-fn best_choice(sample: Sample) -> Choice? {
+// The remaining formats, best first.
+fn ranked_choices(sample: Sample) -> List<Choice> {
   ordinary = ordinary_values(sample.values)
-  ranked = remaining_choices(sample)
+  remaining_choices(sample)
     .map(choice => (choice.cost(sample, ordinary), choice))
     .sorted_by(entry => entry.0)
     .map(entry => entry.1)
+}
 
-  best = ranked.first() else return choice_for_tiny(sample)
-  winner = pick_winner(sample, ordinary, best, ranked)
+// The format that a column should get, or none if it should be refused.
+pub fn best_choice(sample: Sample) -> Choice? {
+  ranked = ranked_choices(sample)
+  if ranked.is_empty() {
+    return tiny_with_min_decimals(sample, try choice_for_tiny(sample))
+  }
+
+  winner_with_min_decimals(sample, pick_winner(sample, ranked), ranked)
+}
+
+// The first, unless it hides the ordinary values and makes no more pairs differ by doing so.
+fn pick_winner(sample: Sample, ranked: [Choice]) -> Choice {
+  (best, ordinary) = (ranked[0], ordinary_values(sample.values))
+  usual = ranked.first_where(
+    choice => not hides_ordinary(sample.values, ordinary, choice.cells(sample))
+  ) else return best
+  if has_more_differing_pairs(best, usual, sample) { best } else { usual }
+}
+
+// The winner gets `min_decimals` if it's then still among the remaining formats, sets no other
+// value apart and keeps rule 6 of NOTES.md.
+fn winner_with_min_decimals(sample: Sample, winner: Choice, ranked: [Choice]) -> Choice {
   if winner.scale != 0 or winner.notation is :exponent | :scientific { return winner }
   if winner.decimals >= sample.min_decimals { return winner }
 
-  // It gets the count if it's then still among the remaining formats, sets no other value apart and
-  // keeps rule 6 of NOTES.md.
-  finer = Choice { ..winner, decimals: sample.min_decimals }
+  (best, finer) = (ranked[0], Choice { ..winner, decimals: sample.min_decimals })
   if sample.values.is_empty() { return finer }
   if not ranked.has(finer) or tells_more_apart(winner, finer, sample) { return winner }
   if not outlier_rows(winner, sample).has_all(outlier_rows(finer, sample)) { return winner }
@@ -279,29 +299,24 @@ fn best_choice(sample: Sample) -> Choice? {
 }
 
 // What a column gets if no format will do.
-fn choice_for_tiny(sample: Sample) -> Choice? {
-  usual = try sample.notations
+pub fn choice_for_tiny(sample: Sample) -> Choice? {
+  sample.notations
     .filter(notation => notation is :compact | :metric)
     .map(notation => Choice { notation, scale: 0, decimals: 0, unit: sample.unit })
     .first_where(choice => choice.has_only_marks_and_zeros(sample))
+}
 
+fn tiny_with_min_decimals(sample: Sample, usual: Choice) -> Choice {
   finer = Choice { ..usual, decimals: sample.min_decimals }
-  gets_count = sample.min_decimals <= sample.width - 2
+  gets_them = sample.min_decimals <= sample.width - 2
     and finer.has_only_marks_and_zeros(sample)
     and not tells_more_apart(usual, finer, sample)
-  if gets_count { finer } else { usual }
+  if gets_them { finer } else { usual }
 }
 
 fn Choice.has_only_marks_and_zeros(self, sample: Sample) -> Bool {
   @cells(sample).map(cell => cell.kind)
     == sample.values.map(value => if value == 0 { Kind.number } else { Kind.too_small })
-}
-
-fn pick_winner(sample: Sample, ordinary: [i128], best: Choice, ranked: [Choice]) -> Choice {
-  usual = ranked.first_where(
-    choice => not hides_ordinary(sample.values, ordinary, choice.cells(sample))
-  ) else return best
-  if has_more_differing_pairs(best, usual, sample) { best } else { usual }
 }
 
 fn outlier_rows(choice: Choice, sample: Sample) -> Set<Int> {
@@ -319,160 +334,4 @@ fn has_more_differing_pairs(a: Choice, b: Choice, sample: Sample) -> Bool {
 
 fn tells_more_apart(a: Choice, b: Choice, sample: Sample) -> Bool {
   a.told_apart(sample.values, a.cells(sample)) > b.told_apart(sample.values, b.cells(sample))
-}
-
-fn check_choice(sample: Sample) {
-  (fitted, best) = (sample.fit(), best_choice(sample))
-  chosen = fitted.map(column => Choice {
-    notation: column.format.notation,
-    scale: column.format.scale,
-    decimals: column.format.decimals,
-    unit: sample.unit,
-  })
-
-  expect chosen == best
-  expect fitted?.cells == best.map(choice => choice.cells(sample))
-}
-
-test "3,000 fixed clustered columns get the best format" {
-  check_choice(Sample.clustered(u64(each(0..3000))))
-}
-
-test "every clustered column gets the best format" (seed: u64) {
-  check_choice(Sample.clustered(seed))
-}
-
-test "300 fixed large columns get the best format" { check_choice(Sample.large(u64(each(0..300)))) }
-
-test "every large column gets the best format" (seed: u64) { check_choice(Sample.large(seed)) }
-
-test "1,000 fixed layered columns get the best format" {
-  check_choice(Sample.layered(u64(each(0..1000))))
-}
-
-test "every layered column gets the best format" (seed: u64) { check_choice(Sample.layered(seed)) }
-
-test "1,000 fixed lopsided columns get the best format" {
-  check_choice(Sample.lopsided(u64(each(0..1000))))
-}
-
-test "every lopsided column gets the best format" (seed: u64) {
-  check_choice(Sample.lopsided(seed))
-}
-
-test "5,000 fixed stepped columns get the best format" {
-  check_choice(Sample.stepped(u64(each(0..5000))))
-}
-
-test "every stepped column gets the best format" (seed: u64) { check_choice(Sample.stepped(seed)) }
-
-test "3,000 fixed columns of prices get the best format" {
-  check_choice(Sample.priced(u64(each(0..3000))))
-}
-
-test "every column of prices gets the best format" (seed: u64) { check_choice(Sample.priced(seed)) }
-
-test "3,000 fixed borderline columns get the best format" {
-  check_choice(Sample.borderline(u64(each(0..3000))))
-}
-
-test "every borderline column gets the best format" (seed: u64) {
-  check_choice(Sample.borderline(seed))
-}
-
-test "a column gets the best format, whichever far values come and go with a decimal" {
-  hundredths: List<i128> = [99_96, 100_50, 999_60, 999_96, 1000_50, 9999_96, 5_000_000_000_00]
-  far = hundredths + hundredths.map(size => -size)
-  first = each(0..far.size)
-  second = each(first..far.size)
-  values: List<i128> = [110, 120, 130, 140, far[first], far[second], far[each(second..far.size)]]
-  check_choice(Sample { values, unit: -2, width: each(4..=7), notations: [each(:plain, :grouped)] })
-}
-
-test "3,000 fixed tiny columns get the best format" {
-  check_choice(Sample.tiny(u64(each(0..3000))))
-}
-
-test "every tiny column gets the best format" (seed: u64) { check_choice(Sample.tiny(seed)) }
-
-test "every column with min_decimals gets the best format" (seed: u64) {
-  check_choice(each(Shape.all).draw_with_min_decimals(seed))
-}
-
-// A slow test has only so many runs to share among its shapes. So each check below spends a test on
-// just these, and the last test gives every shape a shorter turn.
-const closely_searched: List<Shape> = [:clustered, :layered, :lopsided, :stepped]
-
-// If any format tells every value apart, and hides none but those far beyond the rest, the column
-// is accepted. No two values look alike, unless that format is sparse and the column's isn't. This
-// doesn't go by the model's rules for choosing.
-fn check_no_needless_loss(sample: Sample) {
-  ordinary = ordinary_values(sample.values)
-  different = Set.of(sample.values).size
-  for choice in all_choices(sample) {
-    cells = choice.cells(sample)
-    var has_digits = false, is_fair = true
-    for row, value in sample.values {
-      if value != 0 and cells[row].kind is :number { has_digits = true }
-      if cells[row].kind is :outlier and not choice.may_set_apart(value, ordinary) {
-        is_fair = false
-      }
-    }
-
-    if has_digits and is_fair and choice.told_apart(sample.values, cells) == different {
-      column = sample.fit() else panic("a column that some format suits is accepted")
-      if is_sparse(sample.values, cells) and not is_sparse(sample.values, column.cells) { continue }
-      expect Set.of(column.cells.map(cell => cell.text)).size == different
-      return
-    }
-  }
-}
-
-test "1,000 fixed columns lose no difference where a format keeps them all" {
-  check_no_needless_loss(Sample.layered(u64(each(0..1000))))
-}
-
-test "no column loses a difference where a format keeps them all" (seed: u64) {
-  check_no_needless_loss(each(closely_searched).draw(seed))
-}
-
-// A column is accepted if any format will do, or it's all too small for a ladder. If a format that
-// will do shows a quarter of the nonzero rows as numbers, so does the column. This doesn't go by
-// the model's comparison either.
-fn check_not_blanked_out(sample: Sample) {
-  ordinary = ordinary_values(sample.values)
-  possible = all_choices(sample).filter_map(choice => {
-    cells = choice.cells(sample)
-    if choice.is_allowed(sample.values, ordinary, cells) { count_marks(cells) } else { none }
-  })
-
-  fitted = sample.fit()
-  expect (fitted is none) == (possible.is_empty() and choice_for_tiny(sample) is none)
-
-  most_marks = 3 * sample.values.count(value => value != 0) / 4
-  if fitted is some(column) and possible.any(marks => marks <= most_marks) {
-    expect count_marks(column.cells) <= most_marks
-  }
-}
-
-fn count_marks(cells: [Cell]) -> Int { cells.count(cell => cell.kind is not :number) }
-
-test "1,000 fixed columns show a quarter of their nonzero rows where a format can" {
-  check_not_blanked_out(Sample.lopsided(u64(each(0..1000))))
-}
-
-test "every column shows a quarter of its nonzero rows where a format can" (seed: u64) {
-  check_not_blanked_out(each(closely_searched).draw(seed))
-}
-
-test "min_decimals costs 1,000 fixed columns no difference, and blanks none out" {
-  sample = Sample.priced(u64(each(0..1000)))
-  check_no_needless_loss(sample)
-  check_not_blanked_out(sample)
-}
-
-test "no shape of column loses a difference needlessly, or is blanked out" (seed: u64) {
-  sample = each(Shape.all).draw(seed)
-  check_no_needless_loss(sample)
-  check_not_blanked_out(sample)
 }
