@@ -49,5 +49,5 @@ pub fn Bands.is_sparse(self) -> Bool {
 // Whether there are too-small values on both sides of zero, and they're all marked ~0.
 pub fn Bands.merges_signs(self, format: Format) -> Bool {
   if @tiny_negative.is_empty() or @tiny_positive.is_empty() { return false }
-  [true, false].all(is_negative => not format.has_room_for_bound(is_negative))
+  [true, false].all(is_negative => not format.can_write_bound(is_negative))
 }

@@ -83,7 +83,7 @@ internal fn Format.with_decimals(self, decimals: Size) -> Format { Format { ..se
 // On a ladder, this keeps room for a suffix if any of the values has one. That depends on the
 // decimals, since 999.6 may be 1K.
 internal fn Format.with_room_for(self, values: [Number]) -> Format {
-  claim every value in values { result.keeps_room_for(value) }
+  claim every value in values { result.reserves_suffix_for(value) }
 
   ladder = @notation.ladder() else return self
   Format { ..self, suffix_width: Int(values.any(value => ladder.step(value, @decimals) != 0)) }
@@ -146,13 +146,13 @@ internal inline fn Format.reading(self, value: Number) -> Reading {
 }
 
 internal fn Format.cell(self, value: Number) -> Cell {
-  proved require @keeps_room_for(value)
+  proved require @reserves_suffix_for(value)
   claim result.text.char_count() == @width
   claim if @reading(value) is :number(rounded) { spells(result.text, @note(), rounded) }
   claim @is_true_of(result, @note(), value)
   claim is_in_notation(result.text, @notation)
   claim (mark_in(result.text) is :about_zero)
-    == (result.kind is :too_small and not @has_room_for_bound(value.is_negative))
+    == (result.kind is :too_small and not @can_write_bound(value.is_negative))
   claim match @reading(value) {
     :number(rounded) => result == Cell { text: @written(rounded).pad_start(@width), kind: :number }
     :too_small => result.kind is :too_small
@@ -195,24 +195,25 @@ internal fn Format.note(self) -> Text? {
 // A true bound, such as <0.01 or >-0.01, or else as much of ~0 as there's room for.
 fn Format.too_small_mark(self, value: Number) -> Text {
   proved require @notation is not :scientific and is_under_half(value, @place_for(value))
-  proved require @vanishes(value), @keeps_room_for(value)
+  proved require @vanishes(value), @reserves_suffix_for(value)
   claim @marks_too_small(result, @note(), value) and result.char_count() <= @width
   claim is_in_notation(result, @notation)
-  claim (mark_in(result) is :about_zero) == not @has_room_for_bound(value.is_negative)
+  claim (mark_in(result) is :about_zero) == not @can_write_bound(value.is_negative)
 
   proof leading(
     if value.is_negative { ">" } else { "<" },
     @written(@least(value.is_negative)),
     @note(),
   )
-  if not @has_room_for_bound(value.is_negative) {
+  if not @can_write_bound(value.is_negative) {
     return if @width >= 2 { "~0" } else { "~" }
   }
 
   (if value.is_negative { ">" } else { "<" }) + @written(@least(value.is_negative))
 }
 
-internal fn Format.has_room_for_bound(self, is_negative: Bool) -> Bool {
+// Whether a value that's too small is marked by a bound, such as <0.01, and not by ~0.
+internal fn Format.can_write_bound(self, is_negative: Bool) -> Bool {
   1 + @numeral_size(@least(is_negative)) + @suffix_width <= @width
 }
 
@@ -332,7 +333,7 @@ fn with_commas(digits: Str) -> Text {
 // A value overflows exactly when its text would be too long, if it were written like the others.
 pub proof fn overflowing_is_not_fitting(format: Format, value: Number) {
   require format.notation is not :scientific, not format.vanishes(value)
-  require format.keeps_room_for(value)
+  require format.reserves_suffix_for(value)
 
   claim if format.round(value) returns rounded and format.written(rounded) returns text {
     format.overflows(value) == (text.char_count() > format.width)
@@ -369,7 +370,7 @@ internal spec fn Format.place_for(self, value: Number) -> Int {
 }
 
 // On a ladder, a value that isn't on the bare step needs room for its suffix.
-internal spec fn Format.keeps_room_for(self, value: Number) -> Bool {
+internal spec fn Format.reserves_suffix_for(self, value: Number) -> Bool {
   ladder = @notation.ladder() else return true
   @suffix_width == 1 or ladder.step_for(value, @decimals) == 0
 }

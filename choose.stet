@@ -46,8 +46,8 @@ pub fn best_format(
   proved require every value in values { value.is_trimmed() }
   claim if result is some(format) { format.width == width and notations.has(format.notation) }
   claim match result {
-    some(format) => has_room_for(format, values)
-      and (is_fair_to(format, values) or is_last_resort(format.notation, values, width, notations))
+    some(format) => sets_apart_only_far_values(format, values)
+      and (will_do(format, values) or is_last_resort(format.notation, values, width, notations))
     none => ladder_for_tiny(values, width, notations) is none
   }
 
@@ -69,13 +69,13 @@ fn Winner.by_comparison(column: Survey, width: Width, notations: [Notation]) -> 
   }
 
   claim if result is some(winner) {
-    winner.suits(column.ascending) and is_fair_to(winner.format, column.ascending)
+    winner.suits(column.ascending) and will_do(winner.format, column.ascending)
   }
 
   var ranked = List<(Cost, Format)>()
   for preference, notation in notations {
     invariant every entry in ranked { entry.1.width == width and notations.has(entry.1.notation) }
-    invariant every entry in ranked { is_fair_to(entry.1, column.ascending) }
+    invariant every entry in ranked { will_do(entry.1, column.ascending) }
 
     for format in candidates(column, notation, width) {
       ranked.push((Cost.of(format, column, preference), format))
@@ -126,8 +126,8 @@ fn has_only_marks_and_zeros(format: Format, values: [Number]) -> Bool {
 // Gives the format the caller's whole count of decimals, or else leaves it as it is.
 fn Winner.with_min_decimals(self, min_decimals: Decimals, column: Survey) -> Format {
   proved require @suits(column.ascending)
-  claim has_room_for(result, column.ascending)
-  claim if is_fair_to(@format, column.ascending) { is_fair_to(result, column.ascending) }
+  claim sets_apart_only_far_values(result, column.ascending)
+  claim if will_do(@format, column.ascending) { will_do(result, column.ascending) }
   claim only_adds_decimals(result, @format, min_decimals)
   claim hides_no_more(result, @format, column.ascending)
 
@@ -155,7 +155,7 @@ fn sets_more_apart(finer: Format, usual: Format, values: [Number]) -> Bool {
 // Whether a finer format tells the values apart well enough to take the winner's place. It
 // hides no more of them, so it can only tell fewer apart by making tiny values of both signs alike.
 fn Winner.is_matched_by(self, finer: Format, column: Survey) -> Bool {
-  proved require @suits(column.ascending), has_room_for(finer, column.ascending)
+  proved require @suits(column.ascending), sets_apart_only_far_values(finer, column.ascending)
 
   // Scoring reads every row, and is seldom needed.
   if @passed_over is none and not Bands.of(finer, column.ascending).merges_signs(finer) {
@@ -179,7 +179,7 @@ fn hides_ordinary(format: Format, column: Survey) -> Bool {
 
 fn makes_more_pairs_differ(format: Format, other: Format, values: [Number]) -> Bool {
   proved require every value in values {
-    format.keeps_room_for(value) and other.keeps_room_for(value)
+    format.reserves_suffix_for(value) and other.reserves_suffix_for(value)
   }
 
   count_alike_pairs(format, values) < count_alike_pairs(other, values)
@@ -187,7 +187,7 @@ fn makes_more_pairs_differ(format: Format, other: Format, values: [Number]) -> B
 
 // How many pairs of rows have the same cell.
 fn count_alike_pairs(format: Format, values: [Number]) -> Int {
-  proved require every value in values { format.keeps_room_for(value) }
+  proved require every value in values { format.reserves_suffix_for(value) }
 
   var rows_with = Map<Text, Int>(), pairs = 0
   for value in values { rows_with.increment(format.cell(value).text) }
@@ -221,7 +221,7 @@ fn Cost.of(format: Format, column: Survey, preference: Int) -> Cost {
 // The formats in one notation that could win.
 fn candidates(column: Survey, notation: Notation, width: Width) -> List<Format> {
   claim every format in result { format.width == width and format.notation == notation }
-  claim every format in result { is_fair_to(format, column.ascending) }
+  claim every format in result { will_do(format, column.ascending) }
 
   if notation is :scientific { return finest_scientific(column.ascending, width) }
   scales(column, notation, width)
@@ -232,7 +232,7 @@ fn candidates(column: Survey, notation: Notation, width: Width) -> List<Format> 
 // could win.
 fn finest_scientific(values: [Number], width: Width) -> List<Format> {
   claim every format in result {
-    format.width == width and format.notation is :scientific and is_fair_to(format, values)
+    format.width == width and format.notation is :scientific and will_do(format, values)
   }
 
   most_digits = values.map(value => value.digits.size).max() else 0
@@ -274,7 +274,7 @@ fn scales(column: Survey, notation: Notation, width: Width) -> List<Int> {
 // to 999.96 and come back, while -100.5 grows and goes.
 fn precisions(column: Survey, base: Format) -> List<Format> {
   proved require base.notation is not :scientific
-  claim every format in result { is_fair_to(format, column.ascending) }
+  claim every format in result { will_do(format, column.ascending) }
   claim every format in result {
     format.width == base.width and format.notation == base.notation
   }
@@ -282,7 +282,7 @@ fn precisions(column: Survey, base: Format) -> List<Format> {
   var found = List<Format>(), last_loss: Loss? = none
   for decimals in reverse 0..=exact_decimals(column, base).clamp(0, base.width) {
     format = base.with_decimals(decimals).with_room_for(column.ascending)
-    bands = bands_if_fair(format, column) else continue
+    bands = bands_if_it_will_do(format, column) else continue
     if has_idle_decimal(format, bands) { continue }
     loss = Loss.of(format, bands)
     if last_loss is some(last) and loss.includes(last) { continue }
@@ -313,10 +313,10 @@ fn Loss.includes(self, other: Loss) -> Bool {
 
 // What a format makes of the column, or none if it won't do. Short columns are slower without
 // `inline`.
-inline fn bands_if_fair(format: Format, column: Survey) -> Bands? {
+inline fn bands_if_it_will_do(format: Format, column: Survey) -> Bands? {
   proved require format.notation is not :scientific
-  proved require every value in column.ascending { format.keeps_room_for(value) }
-  claim result is none or is_fair_to(format, column.ascending)
+  proved require every value in column.ascending { format.reserves_suffix_for(value) }
+  claim result is none or will_do(format, column.ascending)
 
   if column.ordinary_ends.any(end => format.reading(end) is :outlier) { return none }
   if not fits_all_on_ladder(format, column.ascending) { return none }
@@ -375,21 +375,21 @@ fn all_end_early(format: Format, values: [Number]) -> Bool {
 }
 
 // Whether a format will do. It mustn't mark every value.
-pub spec fn is_fair_to(format: Format, values: [Number]) -> Bool {
-  has_room_for(format, values)
+pub spec fn will_do(format: Format, values: [Number]) -> Bool {
+  sets_apart_only_far_values(format, values)
     and (format.notation is :scientific or shows_something(format, values))
 }
 
 // Only a value that dwarfs most of the others is set apart, and scientific notation marks none. A
 // ladder has room for every value that's on it.
-pub spec fn has_room_for(format: Format, values: [Number]) -> Bool {
+pub spec fn sets_apart_only_far_values(format: Format, values: [Number]) -> Bool {
   every value in values {
     if format.notation is :scientific {
       format.reading(value) returns _ and format.reading(value) is :number(_)
     } else {
       (not format.overflows(value) or dwarfs_most(value, values))
         and format.fits_if_on_ladder(value)
-        and format.keeps_room_for(value)
+        and format.reserves_suffix_for(value)
     }
   }
 }
@@ -432,11 +432,11 @@ pub spec fn is_last_resort(
 // every zero fits.
 pub spec fn ladder_for_tiny(values: [Number], width: Width, notations: [Notation]) -> Notation? {
   opaque
-  notations.first_where(notation => suits_tiny(notation, values, width))
+  notations.first_where(notation => is_tiny_in(notation, values, width))
 }
 
 // In :metric, a zero has to keep room for the q of a tiny value.
-spec fn suits_tiny(notation: Notation, values: [Number], width: Width) -> Bool {
+spec fn is_tiny_in(notation: Notation, values: [Number], width: Width) -> Bool {
   ladder = notation.ladder() else return false
   has_zero = any value in values { value.digits.size == 0 }
   has_suffix = notation is :metric and any value in values { value.digits.size > 0 }
@@ -459,8 +459,8 @@ spec fn hides_no_more(format: Format, usual: Format, values: [Number]) -> Bool {
 }
 
 spec fn Winner.suits(self, values: [Number]) -> Bool {
-  has_room_for(@format, values)
-    and if @passed_over is some((_, cheapest)) { has_room_for(cheapest, values) }
+  sets_apart_only_far_values(@format, values)
+    and if @passed_over is some((_, cheapest)) { sets_apart_only_far_values(cheapest, values) }
 }
 
 // Unless the values are all zero, one that isn't shows as a number.

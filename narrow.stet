@@ -89,7 +89,7 @@ pub fn fit(
   claim if succeeds {
     every index, cell in result.cells {
       number = Number.of(values[index])
-      result.format.keeps_room_for(number)
+      result.format.reserves_suffix_for(number)
         and result.format.cell(number) returns _
         and cell == result.format.cell(number)
     }

@@ -19,10 +19,10 @@ proof fn holding_the_ordinary(format: Format, column: Survey) {
   require format.notation is not :scientific, shows_something(format, column.ascending)
   require every end in column.ordinary_ends { not format.overflows(end) }
   require every value in column.ascending {
-    format.fits_if_on_ladder(value) and format.keeps_room_for(value)
+    format.fits_if_on_ladder(value) and format.reserves_suffix_for(value)
   }
 
-  claim is_fair_to(format, column.ascending)
+  claim will_do(format, column.ascending)
 
   shown = column.ascending.first_where(
     value => not format.overflows(value) and not format.vanishes(value)
@@ -39,6 +39,6 @@ proof fn tiny_in_any_order(a: [Number], b: [Number], width: Width, notations: [N
   claim ladder_for_tiny(a, width, notations) == ladder_for_tiny(b, width, notations)
 
   prove every notation in notations {
-    suits_tiny(notation, a, width) == suits_tiny(notation, b, width)
+    is_tiny_in(notation, a, width) == is_tiny_in(notation, b, width)
   }
 }

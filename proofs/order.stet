@@ -117,12 +117,12 @@ proof fn sizes_keep_order(format: Format, near: Number, far: Number, unit: Int) 
 
 // A cell's text ranks as its reading does, except that ~0 has no sign.
 proof fn ranking(format: Format, value: Number) {
-  require format.keeps_room_for(value)
+  require format.reserves_suffix_for(value)
   require format.cell(value) returns _, format.reading(value) returns _, format.note() returns _
   require value.digits.size > 0 or format.reading(value) is :number(_)
 
   spec reading = format.reading(value)
-  spec is_signless = reading is :too_small and not format.has_room_for_bound(value.is_negative)
+  spec is_signless = reading is :too_small and not format.can_write_bound(value.is_negative)
   claim rank(format.cell(value).text) == if is_signless { 0 } else { zone(value, reading) }
   claim (mark_in(format.cell(value).text) is :unmarked) == (reading is :number(_))
 }
@@ -137,7 +137,7 @@ proof fn figures_keep_order(low: Number, high: Number) {
 
 proof fn text_keeps_order(format: Format, lesser: Number, larger: Number) {
   require is_at_most(lesser, larger), format.note() returns _
-  require format.keeps_room_for(lesser), format.keeps_room_for(larger)
+  require format.reserves_suffix_for(lesser), format.reserves_suffix_for(larger)
   require format.cell(lesser) returns _, format.cell(larger) returns _
   require may_show(format, lesser), may_show(format, larger)
   claim not looks_smaller(format.cell(larger).text, format.cell(lesser).text, format.note())

@@ -4,7 +4,7 @@ part of proved
 
 proof fn text_keeps_to_steps(format: Format, ladder: Ladder, value: Number) {
   require format.notation.ladder() == some(ladder)
-  require format.keeps_room_for(value), format.fits_if_on_ladder(value)
+  require format.reserves_suffix_for(value), format.fits_if_on_ladder(value)
   require format.cell(value) returns _, format.reading(value) returns _, format.note() returns _
   claim keeps_to_steps(format.cell(value), value, format.decimals, ladder.lowest, ladder.top)
 

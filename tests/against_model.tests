@@ -95,15 +95,17 @@ fn check_no_needless_loss(sample: Sample) {
   different = Set.of(sample.values).size
   for choice in all_choices(sample) {
     cells = choice.cells(sample)
-    var has_digits = false, is_fair = true
+    var has_digits = false, sets_apart_only_far_values = true
     for row, value in sample.values {
       if value != 0 and cells[row].kind is :number { has_digits = true }
       if cells[row].kind is :outlier and not choice.may_set_apart(value, ordinary) {
-        is_fair = false
+        sets_apart_only_far_values = false
       }
     }
 
-    if has_digits and is_fair and choice.told_apart(sample.values, cells) == different {
+    if has_digits
+        and sets_apart_only_far_values
+        and choice.told_apart(sample.values, cells) == different {
       column = sample.fit() else panic("a column that some format suits is accepted")
       if is_sparse(sample.values, cells) and not is_sparse(sample.values, column.cells) { continue }
       expect Set.of(column.cells.map(cell => cell.text)).size == different
@@ -127,7 +129,7 @@ fn check_not_blanked_out(sample: Sample) {
   ordinary = ordinary_values(sample.values)
   possible = all_choices(sample).filter_map(choice => {
     cells = choice.cells(sample)
-    if choice.is_allowed(sample.values, ordinary, cells) { count_marks(cells) } else { none }
+    if choice.will_do(sample.values, ordinary, cells) { count_marks(cells) } else { none }
   })
 
   fitted = sample.fit()

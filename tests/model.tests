@@ -106,7 +106,7 @@ pub fn Choice.may_set_apart(self, value: i128, ordinary: [i128]) -> Bool {
   }
 }
 
-pub fn Choice.is_allowed(self, values: [i128], ordinary: [i128], cells: [Cell]) -> Bool {
+pub fn Choice.will_do(self, values: [i128], ordinary: [i128], cells: [Cell]) -> Bool {
   if @notation is :scientific { return cells.all(cell => cell.kind is :number) }
   var has_digits = false
   for row, value in values {
@@ -248,7 +248,7 @@ pub fn is_sparse(values: [i128], cells: [Cell]) -> Bool {
 fn remaining_choices(sample: Sample) -> List<Choice> {
   ordinary = ordinary_values(sample.values)
   allowed = all_choices(sample)
-    .filter(choice => choice.is_allowed(sample.values, ordinary, choice.cells(sample)))
+    .filter(choice => choice.will_do(sample.values, ordinary, choice.cells(sample)))
   dense = allowed.filter(choice => not is_sparse(sample.values, choice.cells(sample)))
   if dense.is_empty() { allowed } else { dense }
 }
