@@ -65,6 +65,8 @@ pub type Kind =
 
 pub data Cell { text: Text, kind: Kind }
 
+// Where each cell has its own suffix, the room for it depends on the values. So a column in those
+// notations gets its format from `Format.scientific` or `Format.on_ladder`.
 internal fn Format.new(notation: Notation, scale: Int, decimals: Size, width: Width) -> Format {
   proved require allows_scale(notation, scale)
 
@@ -78,15 +80,32 @@ internal fn Format.scientific(values: [Number], decimals: Size, width: Width) ->
   Format { ..format, suffix_width: longest else format.suffix_width }
 }
 
-internal fn Format.with_decimals(self, decimals: Size) -> Format { Format { ..self, decimals } }
-
-// On a ladder, this keeps room for a suffix if any of the values has one. That depends on the
-// decimals, since 999.6 may be 1K.
-internal fn Format.with_room_for(self, values: [Number]) -> Format {
+// Keeps room for a suffix if any of the values has one. That depends on the decimals, since 999.6
+// may be 1K.
+internal fn Format.on_ladder(
+  ladder: Ladder,
+  values: [Number],
+  decimals: Size,
+  width: Width,
+) -> Format {
   claim every value in values { result.reserves_suffix_for(value) }
 
-  ladder = @notation.ladder() else return self
-  Format { ..self, suffix_width: Int(values.any(value => ladder.step(value, @decimals) != 0)) }
+  notation: Notation = match ladder {
+    :metric => :metric
+    :compact => :compact
+  }
+
+  has_suffix = values.any(value => ladder.step(value, decimals) != 0)
+  Format { notation, scale: 0, decimals, width, suffix_width: Int(has_suffix) }
+}
+
+// The same notation and scale, with the room for a suffix that the values need at these decimals.
+internal fn Format.with_decimals(self, decimals: Size, values: [Number]) -> Format {
+  proved require @notation is not :scientific
+  claim every value in values { result.reserves_suffix_for(value) }
+
+  ladder = @notation.ladder() else return Format { ..self, decimals }
+  Format.on_ladder(ladder, values, decimals, @width)
 }
 
 // The power of ten that the last digit stands for in a value's cell.
@@ -102,6 +121,12 @@ internal fn Format.round(self, value: Number) -> Number {
   claim if @notation is :scientific and not value.is_zero() { result.digits.size == @decimals + 1 }
 
   @round_at(value, @last_place(value))
+}
+
+// Whether two values would round differently with one more decimal, whether or not that would fit.
+internal fn Format.differ_with_another_decimal(self, a: Number, b: Number) -> Bool {
+  finer = Format { ..self, decimals: @decimals + 1 }
+  finer.round(a) != finer.round(b)
 }
 
 fn Format.round_at(self, value: Number, place: Int) -> Number {
@@ -180,7 +205,8 @@ internal fn Format.cell(self, value: Number) -> Cell {
 internal fn Format.note(self) -> Text? {
   claim power_of_note(result) == some(if @notation is :plain | :grouped { @scale } else { 0 })
 
-  if @scale == 0 or @suffix_width > 0 { return none }
+  cells_give_scale = @notation is not :plain | :grouped
+  if @scale == 0 or cells_give_scale { return none }
   name = match @scale.abs() {
     3 => "thousand"
     6 => "million"

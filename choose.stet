@@ -105,8 +105,8 @@ fn Winner.of_tiny(column: Survey, width: Width, notations: [Notation]) -> Winner
   }
 
   for preference, notation in notations {
-    if notation.ladder() is none { continue }
-    format = Format.new(notation, 0, 0, width).with_room_for(column.ascending)
+    ladder = notation.ladder() else continue
+    format = Format.on_ladder(ladder, column.ascending, decimals: 0, width)
     if has_only_marks_and_zeros(format, column.ascending) {
       return Winner { format, cost: Cost.of(format, column, preference) }
     }
@@ -137,7 +137,7 @@ fn Winner.with_min_decimals(self, min_decimals: Decimals, column: Survey) -> For
   room = if column.ascending.is_empty() { Size.largest() } else { @format.width - "0.".size }
   if min_decimals <= @format.decimals or min_decimals > room { return @format }
 
-  finer = @format.with_decimals(min_decimals).with_room_for(column.ascending)
+  finer = @format.with_decimals(min_decimals, column.ascending)
   is_as_good = not sets_more_apart(finer, @format, column.ascending)
     and fits_all_on_ladder(finer, column.ascending)
     and @is_matched_by(finer, column)
@@ -281,7 +281,7 @@ fn precisions(column: Survey, base: Format) -> List<Format> {
 
   var found = List<Format>(), last_loss: Loss? = none
   for decimals in reverse 0..=exact_decimals(column, base).clamp(0, base.width) {
-    format = base.with_decimals(decimals).with_room_for(column.ascending)
+    format = base.with_decimals(decimals, column.ascending)
     bands = bands_if_it_will_do(format, column) else continue
     if has_idle_decimal(format, bands) { continue }
     loss = Loss.of(format, bands)
@@ -343,11 +343,15 @@ fn fits_all_on_ladder(format: Format, values: [Number]) -> Bool {
   }
 
   ladder = format.notation.ladder() else return true
-  "-999.K".size + format.decimals <= format.width
-    or values.all(
-      value => ladder.is_outgrown_by(value, format.decimals)
-        or format.reading(value) is not :outlier
-    )
+
+  // No cell on a ladder has more than a sign, three digits, a point and a suffix besides its
+  // decimals. Where those fit, there's no need to read every value.
+  longest_cell = "-999.K".size + format.decimals
+  if longest_cell <= format.width { return true }
+
+  values.all(
+    value => ladder.is_outgrown_by(value, format.decimals) or format.reading(value) is not :outlier
+  )
 }
 
 // Whether some value shows as a number that isn't zero, unless they're all zero.
@@ -370,6 +374,8 @@ fn all_end_early(format: Format, values: [Number]) -> Bool {
     return values.all(value => value.exponent > format.last_place(value))
   }
 
+  // This gives the same answer, and is only here for speed. At a shared scale, every cell has the
+  // same last place.
   shared_place = format.scale - format.decimals
   values.all(value => value.exponent > shared_place)
 }

@@ -78,6 +78,5 @@ fn are_told_apart(format: Format, a: Row, b: Row) -> Bool {
 
   // A difference that one more decimal would hide is an accident of rounding. If it counted,
   // 1.4999999 and 1.5000001 would be shown as 1 and 2. Without it, more decimals never score worse.
-  finer = format.with_decimals(format.decimals + 1)
-  finer.round(a.value) != finer.round(b.value)
+  format.differ_with_another_decimal(a.value, b.value)
 }
