@@ -7,7 +7,7 @@ import ./bands { Bands }
 import ./cells { Format, Notation, Width }
 import ./ladder { natural_scale }
 import ./number { Number }
-import ./score { Score }
+import ./score { Score, Scored }
 import ./search { candidates }
 import ./survey { Survey, largest_magnitude }
 
@@ -30,12 +30,12 @@ Cost is Ordered
 
 pub type Decimals = Int where it >= 0
 
-// The format that a column gets with no count of decimals.
-type Winner {
-  format: Format,
-  cost: Cost,
-  // The one that cost least, if it lost for hiding the ordinary values.
-  passed_over: (Cost, Format)? = none,
+// The result of comparing the formats that will do.
+data Outcome {
+  winner: Scored,
+  // The format that cost least, if it lost for hiding the ordinary values. It's kept because more
+  // decimals can take away the winner's reason for beating it (see `loses_to_passed_over`).
+  passed_over: Scored? = none,
 }
 
 // Returns none if no permitted format can show the values.
@@ -53,25 +53,26 @@ pub fn best_format(
     none => ladder_for_tiny(values, width, notations) is none
   }
 
-  claim follows_the_winner(result, values, width, notations, min_decimals)
+  claim follows_usual_format(result, values, width, notations, min_decimals)
 
   column = Survey.of(values)
   proof tiny_in_any_order(values, column.ascending, width, notations)
-  winner = try Winner.of(column, width, notations)
-  winner.with_min_decimals(min_decimals, column)
-}
-
-fn Winner.of(column: Survey, width: Width, notations: [Notation]) -> Winner? {
-  Winner.by_comparison(column, width, notations) else Winner.of_tiny(column, width, notations)
-}
-
-fn Winner.by_comparison(column: Survey, width: Width, notations: [Notation]) -> Winner? {
-  claim if result?.format is some(format) {
-    format.width == width and notations.has(format.notation)
+  if compare_formats(column, width, notations) is some(outcome) {
+    return with_min_decimals(outcome.winner, outcome.passed_over, min_decimals, column.ascending)
   }
 
-  claim if result is some(winner) {
-    winner.suits(column.ascending) and will_do(winner.format, column.ascending)
+  usual = Scored.of(try last_resort(column.ascending, width, notations), column.ascending)
+  with_min_decimals(usual, passed_over: none, min_decimals, column.ascending)
+}
+
+// Returns none if no permitted format will do.
+fn compare_formats(column: Survey, width: Width, notations: [Notation]) -> Outcome? {
+  claim if result?.winner.format is some(format) {
+    format.width == width and notations.has(format.notation) and will_do(format, column.ascending)
+  }
+
+  claim if result is some(outcome) and outcome.passed_over is some(other) {
+    will_do(other.format, column.ascending)
   }
 
   var ranked = List<(Cost, Format)>()
@@ -84,34 +85,33 @@ fn Winner.by_comparison(column: Survey, width: Width, notations: [Notation]) -> 
     }
   }
 
+  rows = column.ascending.size
   (least, best) = try ranked.min_by(((cost, _)) => cost)
-  cheapest = Winner { format: best, cost: least }
-  if not hides_ordinary(best, column) { return cheapest }
+  cheapest = Scored { format: best, told_apart: rows - least.not_told_apart }
+  if not hides_ordinary(best, column) { return Outcome { winner: cheapest } }
 
   // A cost prefers any number of values that are too small to one outlier. By that alone, 5, 5 and
   // 1e9 would show as <1, <1 and 1.
   ranked.retain(
     ((cost, format)) => cost.is_sparse == least.is_sparse and not hides_ordinary(format, column)
   )
-  (rival_cost, rival) = ranked.min_by(((cost, _)) => cost) else return cheapest
-  if makes_more_pairs_differ(best, rival, column.ascending) { return cheapest }
-  Winner { format: rival, cost: rival_cost, passed_over: (least, best) }
+  (rival_cost, rival) = ranked.min_by(((cost, _)) => cost) else return Outcome { winner: cheapest }
+  if makes_more_pairs_differ(best, rival, column.ascending) { return Outcome { winner: cheapest } }
+  winner = Scored { format: rival, told_apart: rows - rival_cost.not_told_apart }
+  Outcome { winner, passed_over: cheapest }
 }
 
-// The last resort, if no format will do: the first ladder on which the column is all marks and
-// zeros.
-fn Winner.of_tiny(column: Survey, width: Width, notations: [Notation]) -> Winner? {
-  claim result?.format.notation == ladder_for_tiny(column.ascending, width, notations)
-  claim if result is some(winner) {
-    winner.format.width == width and winner.suits(column.ascending)
+// What a column gets if no format will do: the first ladder on which it's all marks and zeros.
+fn last_resort(values: [Number], width: Width, notations: [Notation]) -> Format? {
+  claim result?.notation == ladder_for_tiny(values, width, notations)
+  claim if result is some(format) {
+    format.width == width and sets_apart_only_far_values(format, values)
   }
 
-  for preference, notation in notations {
+  for notation in notations {
     ladder = notation.ladder() else continue
-    format = Format.on_ladder(ladder, column.ascending, decimals: 0, width)
-    if has_only_marks_and_zeros(format, column.ascending) {
-      return Winner { format, cost: Cost.of(format, column, preference) }
-    }
+    format = Format.on_ladder(ladder, values, decimals: 0, width)
+    if has_only_marks_and_zeros(format, values) { return format }
   }
 
   none
@@ -125,25 +125,33 @@ fn has_only_marks_and_zeros(format: Format, values: [Number]) -> Bool {
   })
 }
 
-// Gives the format the caller's whole count of decimals, or else leaves it as it is.
-fn Winner.with_min_decimals(self, min_decimals: Decimals, column: Survey) -> Format {
-  proved require @suits(column.ascending)
-  claim sets_apart_only_far_values(result, column.ascending)
-  claim if will_do(@format, column.ascending) { will_do(result, column.ascending) }
-  claim only_adds_decimals(result, @format, min_decimals)
-  claim hides_no_more(result, @format, column.ascending)
+// Gives a column's usual format all of `min_decimals`, or else leaves it as it is. `passed_over` is
+// the format that it replaced in the comparison, if there was one.
+fn with_min_decimals(
+  usual: Scored,
+  passed_over: Scored?,
+  min_decimals: Decimals,
+  ascending: [Number],
+) -> Format {
+  proved require sets_apart_only_far_values(usual.format, ascending)
+  proved require if passed_over is some(other) { will_do(other.format, ascending) }
+  claim sets_apart_only_far_values(result, ascending)
+  claim if will_do(usual.format, ascending) { will_do(result, ascending) }
+  claim only_adds_decimals(result, usual.format, min_decimals)
+  claim hides_no_more(result, usual.format, ascending)
 
-  if @format.scale != 0 or @format.notation is :exponent | :scientific { return @format }
+  format = usual.format
+  if format.scale != 0 or format.notation is :exponent | :scientific { return format }
 
   // Marks get no more decimals than a number could, and an empty column all that a format can hold.
-  room = if column.ascending.is_empty() { Size.largest() } else { @format.width - "0.".size }
-  if min_decimals <= @format.decimals or min_decimals > room { return @format }
+  room = if ascending.is_empty() { Size.largest() } else { format.width - "0.".size }
+  if min_decimals <= format.decimals or min_decimals > room { return format }
 
-  finer = @format.with_decimals(min_decimals, column.ascending)
-  is_as_good = not sets_more_apart(finer, @format, column.ascending)
-    and fits_all_on_ladder(finer, column.ascending)
-    and @is_matched_by(finer, column)
-  if is_as_good { finer } else { @format }
+  finer = format.with_decimals(min_decimals, ascending)
+  is_as_good = not sets_more_apart(finer, format, ascending)
+    and fits_all_on_ladder(finer, ascending)
+    and keeps_values_apart(finer, usual, passed_over, ascending)
+  if is_as_good { finer } else { format }
 }
 
 // Counting the outliers wouldn't do, since a decimal may swap one for another (see `precisions`).
@@ -154,22 +162,35 @@ fn sets_more_apart(finer: Format, usual: Format, values: [Number]) -> Bool {
   values.any(value => finer.reading(value) is :outlier and usual.reading(value) is not :outlier)
 }
 
-// Whether a finer format tells the values apart well enough to take the winner's place. It
-// hides no more of them, so it can only tell fewer apart by making tiny values of both signs alike.
-fn Winner.is_matched_by(self, finer: Format, column: Survey) -> Bool {
-  proved require @suits(column.ascending), sets_apart_only_far_values(finer, column.ascending)
+// Whether a finer format tells the values apart well enough to take the usual one's place.
+fn keeps_values_apart(
+  finer: Format,
+  usual: Scored,
+  passed_over: Scored?,
+  ascending: [Number],
+) -> Bool {
+  proved require sets_apart_only_far_values(finer, ascending)
+  proved require if passed_over is some(other) { will_do(other.format, ascending) }
 
-  // Scoring reads every row, and is seldom needed.
-  if @passed_over is none and not Bands.of(finer, column.ascending).merges_signs(finer) {
-    return true
-  }
+  // Scoring reads every row, and is seldom needed. The finer format hides no more values than the
+  // usual one, so it can only tell fewer apart by making tiny values of both signs alike.
+  if passed_over is none and not Bands.of(finer, ascending).merges_signs(finer) { return true }
 
-  cost = Cost.of(finer, column, @cost.preference)
-  if cost.not_told_apart > @cost.not_told_apart { return false }
+  scored = Scored.of(finer, ascending)
+  if scored.told_apart < usual.told_apart { return false }
+  other = passed_over else return true
+  not loses_to_passed_over(scored, other, ascending)
+}
 
-  (least, cheapest) = @passed_over else return true
-  cost.not_told_apart <= least.not_told_apart
-    or not makes_more_pairs_differ(cheapest, finer, column.ascending)
+// A format that was passed over may tell more values apart than the winner, which only beat it by
+// making as many pairs of rows differ. More decimals can undo that, as when 1M and 2M both become
+// 1.5M. The column would then break rule 6 of NOTES.md.
+fn loses_to_passed_over(finer: Scored, passed_over: Scored, values: [Number]) -> Bool {
+  proved require sets_apart_only_far_values(finer.format, values)
+  proved require will_do(passed_over.format, values)
+
+  finer.told_apart < passed_over.told_apart
+    and makes_more_pairs_differ(passed_over.format, finer.format, values)
 }
 
 // Whether even the largest ordinary value is too small to show.
@@ -220,9 +241,10 @@ fn Cost.of(format: Format, column: Survey, preference: Int) -> Cost {
   }
 }
 
-// Whether `found` is the winner, with perhaps more decimals, or none if nothing wins. It's opaque,
-// so that the other proofs about `fit` don't look into the comparison.
-pub spec fn follows_the_winner(
+// Whether `found` is the format that the column gets with no `min_decimals`, or that with more
+// decimals, or none if it gets no format. It's opaque, so that the other proofs about `fit` don't
+// look into the comparison.
+pub spec fn follows_usual_format(
   found: Format?,
   values: [Number],
   width: Width,
@@ -231,13 +253,22 @@ pub spec fn follows_the_winner(
 ) -> Bool {
   opaque
   Survey.of(values) returns _
-    and Winner.of(Survey.of(values), width, notations) returns _
-    and match Winner.of(Survey.of(values), width, notations) {
-      some(winner) => found is some(format)
-        and only_adds_decimals(format, winner.format, min_decimals)
-        and hides_no_more(format, winner.format, values)
-      none => found is none
+    and compare_formats(Survey.of(values), width, notations) returns _
+    and match compare_formats(Survey.of(values), width, notations) {
+      some(outcome) => follows(found, outcome.winner.format, values, min_decimals)
+      none => {
+        ascending = Survey.of(values).ascending
+        last_resort(ascending, width, notations) returns _
+          and follows(found, last_resort(ascending, width, notations), values, min_decimals)
+      }
     }
+}
+
+spec fn follows(found: Format?, usual: Format?, values: [Number], min_decimals: Int) -> Bool {
+  start = usual else return found is none
+  found is some(format)
+    and only_adds_decimals(format, start, min_decimals)
+    and hides_no_more(format, start, values)
 }
 
 // Whether the comparison finds no format that will do, and this is the ladder to use instead.
@@ -249,8 +280,8 @@ pub spec fn is_last_resort(
 ) -> Bool {
   opaque
   Survey.of(values) returns _
-    and Winner.by_comparison(Survey.of(values), width, notations) returns _
-    and Winner.by_comparison(Survey.of(values), width, notations) is none
+    and compare_formats(Survey.of(values), width, notations) returns _
+    and compare_formats(Survey.of(values), width, notations) is none
     and ladder_for_tiny(values, width, notations) == some(notation)
 }
 
@@ -282,9 +313,4 @@ spec fn only_adds_decimals(format: Format, usual: Format, min_decimals: Int) -> 
 
 spec fn hides_no_more(format: Format, usual: Format, values: [Number]) -> Bool {
   every value in values { not format.overflows(value) or usual.overflows(value) }
-}
-
-spec fn Winner.suits(self, values: [Number]) -> Bool {
-  sets_apart_only_far_values(@format, values)
-    and if @passed_over is some((_, cheapest)) { sets_apart_only_far_values(cheapest, values) }
 }

@@ -54,7 +54,7 @@ pub fn fit(
   // The count plays no part in whether a column is refused, or in which format it starts from.
   claim if width >= 1 and not notations.is_empty() {
     found = if succeeds { some(result.format) } else { none }
-    choose.follows_the_winner(found, exact_numbers(values), width, notations, min_decimals)
+    choose.follows_usual_format(found, exact_numbers(values), width, notations, min_decimals)
   } else {
     fails
   }

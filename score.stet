@@ -57,6 +57,13 @@ pub fn Score.of(format: Format, ascending: [Number]) -> Score {
   score
 }
 
+// A format, and how many of a column's values it tells apart.
+pub data Scored { format: Format, told_apart: Int }
+
+pub fn Scored.of(format: Format, ascending: [Number]) -> Scored {
+  Scored { format, told_apart: Score.of(format, ascending).told_apart }
+}
+
 type Row { value: read Number, reading: Reading }
 
 fn Score.add_digits(edit self, row: Row) {
