@@ -6,11 +6,13 @@ pub module
 import decimal { Unbounded }
 import ./cells
 import ./choose
+import ./extra_decimals
 import ./number { Number }
 import ./survey { dwarfs_most }
+import ./tiny
 
 pub type Width = cells.Width
-pub type Decimals = choose.Decimals
+pub type Decimals = extra_decimals.Decimals
 pub type Notation = cells.Notation
 pub type Format = cells.Format
 pub type Cell = cells.Cell
@@ -61,7 +63,7 @@ pub fn fit(
 
   // With a ladder, values are never refused for being too small.
   claim if width >= 1 and fails {
-    choose.ladder_for_tiny(exact_numbers(values), width, notations) is none
+    tiny.ladder_for_tiny(exact_numbers(values), width, notations) is none
   }
 
   claim if succeeds { result.cells.size == values.size }

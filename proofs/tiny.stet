@@ -1,8 +1,8 @@
 // The lemma that shows that sorting a column doesn't change whether it's tiny.
 
-part of choose
+part of tiny
 
-proof fn tiny_in_any_order(a: [Number], b: [Number], width: Width, notations: [Notation]) {
+pub proof fn tiny_in_any_order(a: [Number], b: [Number], width: Width, notations: [Notation]) {
   require is_permutation(a, b)
   claim ladder_for_tiny(a, width, notations) == ladder_for_tiny(b, width, notations)
 
