@@ -3,6 +3,8 @@
 
 pub module
 
+part promises
+
 import decimal { Unbounded }
 import ./cells
 import ./choose
@@ -51,9 +53,13 @@ pub fn fit(
   notations: [Notation],
   min_decimals: Decimals = 0,
 ) -> Column fails Problem {
+  // When it refuses. With a ladder, values are never refused for being too small.
   claim (fails :no_notations) == notations.is_empty()
+  claim if width >= 1 and fails {
+    tiny.ladder_for_tiny(exact_numbers(values), width, notations) is none
+  }
 
-  // The count plays no part in whether a column is refused, or in which format it starts from.
+  // `min_decimals` plays no part in whether it refuses, or in which format it starts from.
   claim if width >= 1 and not notations.is_empty() {
     found = if succeeds { some(result.format) } else { none }
     choose.follows_usual_format(found, exact_numbers(values), width, notations, min_decimals)
@@ -61,89 +67,14 @@ pub fn fit(
     fails
   }
 
-  // With a ladder, values are never refused for being too small.
-  claim if width >= 1 and fails {
-    tiny.ladder_for_tiny(exact_numbers(values), width, notations) is none
-  }
-
-  claim if succeeds { result.cells.size == values.size }
-  claim if succeeds {
-    every cell in result.cells { cell.text.char_count() == width }
-  }
-
-  claim if succeeds { notations.has(result.format.notation) }
-  claim if succeeds {
-    every cell in result.cells { cells.is_in_notation(cell.text, result.format.notation) }
-  }
-
-  claim if succeeds {
-    every value in values { Number.of(value).stands_for(value) }
-  }
-
-  // Every cell is true of its value, to someone who sees only its text and the note.
-  claim if succeeds {
-    every index, cell in result.cells {
-      result.format.is_true_of(cell, result.note, Number.of(values[index]))
-    }
-  }
-
-  // One format makes every cell, so what's proved of formats holds for the column.
-  claim if succeeds {
-    every index, cell in result.cells {
-      number = Number.of(values[index])
-      result.format.reserves_suffix_for(number)
-        and result.format.cell(number) returns _
-        and cell == result.format.cell(number)
-    }
-  }
-
-  claim if succeeds {
-    result.format.note() returns _ and result.note == result.format.note()
-  }
-
-  // Only a value that's far beyond most is set apart, and scientific notation has no marks.
-  claim if succeeds {
-    every index, cell in result.cells {
-      cell.kind is not :outlier or dwarfs_most(Number.of(values[index]), exact_numbers(values))
-    }
-  }
-
-  claim if succeeds and result.format.notation is :scientific {
-    every cell in result.cells { cell.kind is :number }
-  }
-
-  // On a ladder, a value also has to be off its top to be set apart.
-  claim if succeeds {
-    every value in values { result.format.fits_if_on_ladder(Number.of(value)) }
-  }
-
-  // A column is never reduced to marks and zeros, unless it's tiny and would otherwise be refused.
-  claim if succeeds and any value in values { Number.of(value).digits.size > 0 } {
-    choose.is_last_resort(result.format.notation, exact_numbers(values), width, notations)
-      or any index, cell in result.cells {
-        cell.kind is :number and Number.of(values[index]).digits.size > 0
-      }
-  }
-
-  // No value is hidden without being handed back.
-  claim if succeeds {
-    every index, cell in result.cells {
-      (cell.kind is :outlier) == any outlier in result.outliers { outlier.index == index }
-    }
-  }
-
-  claim if succeeds {
-    every outlier in result.outliers {
-      outlier.index < values.size and outlier.value == values[outlier.index]
-    }
-  }
-
-  // They come back once each, in the order of their rows.
-  claim if succeeds {
-    every at in 1..result.outliers.size {
-      result.outliers[at - 1].index < result.outliers[at].index
-    }
-  }
+  // What a column is like. promises.stet spells these out.
+  claim if succeeds { result.has_a_cell_for_each(values, width) }
+  claim if succeeds { result.keeps_to_one_of(notations) }
+  claim if succeeds { result.comes_from_its_format(values) }
+  claim if succeeds { result.is_true_of(values) }
+  claim if succeeds { result.shows_a_number(values, width, notations) }
+  claim if succeeds { result.sets_apart_only_what_it_may(values) }
+  claim if succeeds { result.hands_back_outliers(values) }
 
   if notations.is_empty() { fail :no_notations }
   if width < 1 { fail :too_narrow(width) }

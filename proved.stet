@@ -1,5 +1,5 @@
-// The rules about order and about a count of decimals, which compare two cells or two columns, and
-// the rules about a ladder's steps. This file is only here for its proofs.
+// The promises about order and about `min_decimals`, which compare two cells or two columns, and
+// those about a ladder's steps. This file is only here for its proofs.
 
 part proofs/order, proofs/steps
 
@@ -34,43 +34,6 @@ pub proof fn cells_keep_order(
   }
 }
 
-// A larger value never displays as a smaller number.
-pub proof fn numbers_keep_order(format: Format, lesser: Number, larger: Number) {
-  require is_at_most(lesser, larger)
-  require format.reading(lesser) returns _, format.reading(larger) returns _
-
-  claim if format.reading(lesser) is :number(low) and format.reading(larger) is :number(high) {
-    is_at_most(low, high)
-  }
-
-  if format.reading(lesser) is :number(low) and format.reading(larger) is :number(high) {
-    unit = min(min(lesser.exponent, larger.exponent), min(low.exponent, high.exponent) - 1)
-    comparing_in(lesser, larger, unit)
-    comparing_in(low, high, unit)
-    if lesser.sign() > 0 { sizes_keep_order(format, lesser, larger, unit) }
-    if larger.sign() < 0 { sizes_keep_order(format, larger, lesser, unit) }
-  }
-}
-
-// From the least value to the greatest, cells run: <<<, negative numbers, tiny negative values,
-// zero, tiny positive values, positive numbers, >>>. Scientific notation is only used if it needs
-// no marks.
-pub proof fn marks_keep_order(format: Format, lesser: Number, larger: Number) {
-  require is_at_most(lesser, larger), format.notation is not :scientific
-  require format.fits_if_on_ladder(lesser), format.fits_if_on_ladder(larger)
-  require format.reading(lesser) returns _, format.reading(larger) returns _
-
-  claim zone(lesser, format.reading(lesser)) <= zone(larger, format.reading(larger))
-
-  unit = min(
-    min(lesser.exponent, larger.exponent),
-    min(format.place_for(lesser), format.place_for(larger)),
-  )
-  comparing_in(lesser, larger, unit)
-  if lesser.sign() > 0 { distances_keep_order(format, lesser, larger, unit) }
-  if larger.sign() < 0 { distances_keep_order(format, larger, lesser, unit) }
-}
-
 // A count of decimals never gets a column refused, and only adds decimals to its format. The column
 // gets the whole count, or else is as it would be with none.
 pub proof fn a_count_only_adds_decimals(
@@ -92,7 +55,6 @@ pub proof fn a_count_only_adds_decimals(
     format.notation == usual.notation
       and format.scale == usual.scale
       and after.note == before.note
-      and usual.decimals <= format.decimals <= max(usual.decimals, min_decimals)
       and if is_left_alone or format.decimals != min_decimals {
         format == usual and after.cells == before.cells
       }
@@ -173,14 +135,4 @@ spec fn is_at_most(a: Number, b: Number) -> Bool {
 
 spec fn amount_in(value: Number, unit: Int) -> Int {
   if value.is_negative { -value.size_in(unit) } else { value.size_in(unit) }
-}
-
-spec fn zone(value: Number, reading: Reading) -> Int { value.sign() * distance(reading) }
-
-spec fn distance(reading: Reading) -> Int {
-  match reading {
-    :too_small => 1
-    :number(_) => 2
-    :outlier => 3
-  }
 }

@@ -90,6 +90,8 @@ pub fn largest_magnitude(values: [Number]) -> Int {
 
 // Whether a value is more than ten times the size of over half of the values that aren't zero.
 pub spec fn dwarfs_most(value: Number, values: [Number]) -> Bool {
+  claim if result { value.digits.size > 0 }
+
   2 * values.count(other => dwarfs(value, other)) > values.count(other => other.digits.size > 0)
 }
 

@@ -115,6 +115,43 @@ proof fn sizes_keep_order(format: Format, near: Number, far: Number, unit: Int) 
   }
 }
 
+// A larger value never displays as a smaller number.
+proof fn numbers_keep_order(format: Format, lesser: Number, larger: Number) {
+  require is_at_most(lesser, larger)
+  require format.reading(lesser) returns _, format.reading(larger) returns _
+
+  claim if format.reading(lesser) is :number(low) and format.reading(larger) is :number(high) {
+    is_at_most(low, high)
+  }
+
+  if format.reading(lesser) is :number(low) and format.reading(larger) is :number(high) {
+    unit = min(min(lesser.exponent, larger.exponent), min(low.exponent, high.exponent) - 1)
+    comparing_in(lesser, larger, unit)
+    comparing_in(low, high, unit)
+    if lesser.sign() > 0 { sizes_keep_order(format, lesser, larger, unit) }
+    if larger.sign() < 0 { sizes_keep_order(format, larger, lesser, unit) }
+  }
+}
+
+// From the least value to the greatest, cells run: <<<, negative numbers, tiny negative values,
+// zero, tiny positive values, positive numbers, >>>. Scientific notation is only used if it needs
+// no marks.
+proof fn marks_keep_order(format: Format, lesser: Number, larger: Number) {
+  require is_at_most(lesser, larger), format.notation is not :scientific
+  require format.fits_if_on_ladder(lesser), format.fits_if_on_ladder(larger)
+  require format.reading(lesser) returns _, format.reading(larger) returns _
+
+  claim zone(lesser, format.reading(lesser)) <= zone(larger, format.reading(larger))
+
+  unit = min(
+    min(lesser.exponent, larger.exponent),
+    min(format.place_for(lesser), format.place_for(larger)),
+  )
+  comparing_in(lesser, larger, unit)
+  if lesser.sign() > 0 { distances_keep_order(format, lesser, larger, unit) }
+  if larger.sign() < 0 { distances_keep_order(format, larger, lesser, unit) }
+}
+
 // A cell's text ranks as its reading does, except that ~0 has no sign.
 proof fn ranking(format: Format, value: Number) {
   require format.reserves_suffix_for(value)
@@ -172,4 +209,15 @@ spec fn may_show(format: Format, value: Number) -> Bool {
     and format.reading(value) returns _
     and (format.reading(value) is :number(_)
       or value.digits.size > 0 and format.notation is not :scientific)
+}
+
+// Where a reading goes on the number line, from -3 for <<< to 3 for >>>.
+spec fn zone(value: Number, reading: Reading) -> Int { value.sign() * distance(reading) }
+
+spec fn distance(reading: Reading) -> Int {
+  match reading {
+    :too_small => 1
+    :number(_) => 2
+    :outlier => 3
+  }
 }
