@@ -50,23 +50,29 @@ pub spec fn follows_usual_format(
   min_decimals: Int,
 ) -> Bool {
   opaque
-  Survey.of(values) returns _
-    and compare_formats(Survey.of(values), width, notations) returns _
-    and match compare_formats(Survey.of(values), width, notations) {
-      some(outcome) => follows(found, outcome.winner.format, values, min_decimals)
-      none => {
-        ascending = Survey.of(values).ascending
-        last_resort(ascending, width, notations) returns _
-          and follows(found, last_resort(ascending, width, notations), values, min_decimals)
-      }
-    }
+  choice_returns(values, width, notations) and match usual_format(values, width, notations) {
+    some(usual) => found is some(format)
+      and only_adds_decimals(format, usual, min_decimals)
+      and hides_no_more(format, usual, values)
+    none => found is none
+  }
 }
 
-spec fn follows(found: Format?, usual: Format?, values: [Number], min_decimals: Int) -> Bool {
-  start = usual else return found is none
-  found is some(format)
-    and only_adds_decimals(format, start, min_decimals)
-    and hides_no_more(format, start, values)
+spec fn usual_format(values: [Number], width: Width, notations: [Notation]) -> Format? {
+  opaque
+  column = Survey.of(values)
+  compare_formats(column, width, notations)?.winner.format
+    else last_resort(column.ascending, width, notations)
+}
+
+// Whether none of the calls in `usual_format` panics.
+spec fn choice_returns(values: [Number], width: Width, notations: [Notation]) -> Bool {
+  opaque
+  Survey.of(values) returns _
+    and compare_formats(Survey.of(values), width, notations) returns _
+    and if compare_formats(Survey.of(values), width, notations) is none {
+      last_resort(Survey.of(values).ascending, width, notations) returns _
+    }
 }
 
 // Whether the comparison finds no format that will do, and this is the ladder to use instead.

@@ -76,13 +76,6 @@ pub proof fn a_count_hides_no_value(
     after.cells[row].kind is not :outlier or before.cells[row].kind is :outlier
   }
 
-  if narrow.fit(values, width, notations) returns before
-      and narrow.fit(values, width, notations, min_decimals) returns after {
-    // With no count, a column gets just its usual format.
-    value = Number.of(values[row])
-    prove not after.format.overflows(value) or before.format.overflows(value)
-  }
-
   chosen_format_may_show(values, width, notations, 0, row)
   chosen_format_may_show(values, width, notations, min_decimals, row)
 }
