@@ -100,7 +100,8 @@ internal fn Format.on_ladder(
 }
 
 // The same notation and scale, with the room for a suffix that the values need at these decimals.
-internal fn Format.with_decimals(self, decimals: Size, values: [Number]) -> Format {
+// Short columns are slightly slower without `inline`.
+internal inline fn Format.with_decimals(self, decimals: Size, values: [Number]) -> Format {
   proved require @notation is not :scientific
   claim every value in values { result.reserves_suffix_for(value) }
 
