@@ -23,7 +23,7 @@ README.md explains the terms.
 - With an even number of nonzero values, the median is the larger of the middle two.
 - An outlier needs no gap below it. In a width of 4, the values 1.1, 1.2, 1.3, 1.4, 99.9 and 100 show 99.9 and hide 100.
 - No decimal is added just to tighten a bound, so 1e-8 beside 1, 2 and 3 shows as `<1` in a width of 7, unless `min_decimals` asks for more.
-- Scientific notation is only used if every value fits in it, so with no other notation, 1, 2, 3 and 1e-100 are refused in a width of 5. Its shorter exponents are padded on the right.
+- In scientific notation, shorter exponents are padded on the right.
 - Notes are in English, from "in trillionths" to "in trillions". Beyond those they read "in units of 1e15".
 - The point is always `.` and the group separator `,`. A positive number has no sign, and a fraction keeps its leading 0.
 - Micro is µ (U+00B5), the only character that isn't ASCII. Widths count characters, not bytes.

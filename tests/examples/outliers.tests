@@ -12,6 +12,12 @@ test "an outlier is set apart, and comes back exactly" {
   ]
 }
 
+test "README's sales have a note, a bound and an outlier" {
+  sales = "1250000 1310000 48200000 40 9000000000000"
+  expect shown(sales, 7, [:grouped, :prefix])
+    == "|   1.25|   1.31|  48.20|  <0.01|    >>>|in millions"
+}
+
 test "marks shrink to fit a width of 2 or 1" {
   values = "1.1 2.2 3.3 500 -500"
   expect shown(values, 2, [:plain]) == "| 1| 2| 3|>>|<<|"
