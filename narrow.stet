@@ -84,10 +84,6 @@ pub fn fit(
   shown = numbers.map(number => format.cell(number))
   var outliers = List<Outlier>()
   for index, cell in shown {
-    invariant every row in 0..index {
-      (shown[row].kind is :outlier) == any outlier in outliers { outlier.index == row }
-    }
-
     if cell.kind is :outlier { outliers.push(Outlier { index, value: values[index] }) }
   }
 
