@@ -160,7 +160,7 @@ test "min_decimals doesn't make tiny values of both signs alike" {
   expect shown("1 2 3 1e-9 -1e-9", 4, [:plain], min_decimals: 2) == "|   1|   2|   3|  <1| >-1|"
 }
 
-test "min_decimals doesn't make two values alike, if a format that was passed over tells them apart" {
+test "min_decimals doesn't make two values alike that a format which was passed over tells apart" {
   // In thousands, these are <1, 1499, 1501 and >>>. With a decimal, two of them would be 1.5M.
   values = "1 ".repeat(5) + "1499000 1501000 2e15"
   expect shown(values, 5, [:plain, :compact], min_decimals: each(0..=2))
